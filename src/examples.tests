@@ -1,0 +1,30 @@
+// Lets tests write numbers and questions as they're printed.
+import ./numbers { Calculation, Number, Operation, Question }
+
+pub fn number(text: Str) -> Number {
+  var parsed = Number {}
+  for word in text.words() {
+    (first, second) = word.cut('/')
+    if second is some(bottom) {
+      parsed = Number { ..parsed, top: digits(first), bottom: digits(bottom) }
+    } else {
+      parsed.whole = digits(first)
+    }
+  }
+
+  parsed
+}
+
+fn digits(text: Str) -> Int { text.to_int() else panic("a test has a mistyped number") }
+
+pub fn calculation(text: Str) -> Calculation {
+  for operation in Operation.all {
+    if text.cut_text(operation.sign) is (left, some(right)) {
+      return Calculation { left: number(left), operation, right: number(right) }
+    }
+  }
+
+  panic("a test has a question with no sign")
+}
+
+pub fn question(text: Str) -> Question { calculation(text) }

@@ -1,0 +1,53 @@
+// Numbers and calculations as a child writes them, so 2/4 and 1/2 are different here.
+
+pub type Bottom = Int where it >= 1
+
+// A whole number has a top of 0, and a plain fraction has a whole of 0.
+pub data Number { whole: Size = 0, top: Size = 0, bottom: Bottom = 1 }
+
+pub fn Number.has_whole(self) -> Bool { @whole > 0 }
+pub fn Number.has_fraction(self) -> Bool { @top > 0 }
+pub fn Number.is_mixed(self) -> Bool { @has_whole() and @has_fraction() }
+
+// The top of this number when it's written as one fraction.
+pub fn Number.improper_top(self) -> Int { @whole * @bottom + @top }
+
+pub fn Number.is_above(self, other: Number) -> Bool {
+  @improper_top() * other.bottom > other.improper_top() * @bottom
+}
+
+pub Number is Shown {
+  fn text(self) -> Text {
+    if not @has_fraction() { return "{@whole}" }
+    if @has_whole() { "{@whole} {@top}/{@bottom}" } else { "{@top}/{@bottom}" }
+  }
+}
+
+pub table Operation | sign: Str {
+  add               | "+"
+  subtract          | "−"
+  multiply          | "×"
+  divide            | "÷"
+}
+
+pub data Calculation { left: Number, operation: Operation, right: Number }
+
+pub Calculation is Shown {
+  fn text(self) -> Text { "{@left} {@operation.sign} {@right}" }
+}
+
+// What can be set: the numbers are above zero with proper fractions, and so is the answer.
+pub type Question = Calculation where is_question(it)
+
+fn is_question(calculation: Calculation) -> Bool {
+  Calculation { left, operation, right } = calculation
+  is_operand(left) and is_operand(right) and (operation != :subtract or left.is_above(right))
+}
+
+fn is_operand(number: Number) -> Bool {
+  if number.has_fraction() {
+    number.top < number.bottom
+  } else {
+    number.has_whole() and number.bottom == 1
+  }
+}
