@@ -51,3 +51,15 @@ fn is_operand(number: Number) -> Bool {
     number.has_whole() and number.bottom == 1
   }
 }
+
+// One line of a worked answer.
+pub type Line = calculation(Calculation) | number(Number)
+
+pub Line is Shown {
+  fn text(self) -> Text {
+    match self {
+      :calculation(calculation) => "{calculation}"
+      :number(number) => "{number}"
+    }
+  }
+}
