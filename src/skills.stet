@@ -3,10 +3,13 @@
 pub table Skill | effort: Int | description: Str {
   add           | 1           | "add with a common denominator: 1/5 + 2/5"
   subtract      | 1           | "subtract with a common denominator: 4/5 − 1/5"
+  multiply      | 1           | "multiply the tops and the bottoms: 1/2 × 3/5 = 3/10"
+  divide        | 2           | "flip a divisor, which then needs multiply: 1/3 ÷ 1/2 = 1/3 × 2/1"
   mixed         | 2           | "work with questions that have a mixed number: 2 4/5 − 1 1/5"
   related       | 2           | "rename one fraction to match the other: 1/2 + 1/8 = 4/8 + 1/8"
   unrelated     | 4           | "rename both fractions: 1/3 + 1/4 = 4/12 + 3/12"
   borrow        | 3           | "borrow from a whole number: 5 − 2/3 = 4 3/3 − 2/3"
   carry         | 2           | "take the wholes out of an improper answer: 7/5 = 1 2/5"
+  improper      | 2           | "write a whole or mixed number as a fraction, to multiply or divide: 1 2/3 = 5/3"
   simplify      | 2           | "put an answer in lowest terms: 6/8 = 3/4"
 }

@@ -15,7 +15,10 @@ pub type Working {
 
 pub fn Working.of(question: Question) -> Working {
   var steps = List<Step>()
-  var answer = add_or_subtract(question, edit steps)
+  var answer = match question.operation {
+    :add | :subtract => add_or_subtract(question, edit steps)
+    :multiply | :divide => multiply_or_divide(question, edit steps)
+  }
 
   if answer.top >= answer.bottom {
     answer = carried(answer)
@@ -64,6 +67,25 @@ fn add_or_subtract(question: Question, edit steps: List<Step>) -> Number {
   difference
 }
 
+fn multiply_or_divide(question: Question, edit steps: List<Step>) -> Number {
+  left = improper(question.left)
+  var right = improper(question.right)
+  if question.left.has_whole() or question.right.has_whole() {
+    rewritten = Calculation { left, operation: question.operation, right }
+    steps.push(Step { skill: :improper, line: :calculation(rewritten) })
+  }
+
+  if question.operation == :divide {
+    right = Number { top: right.bottom, bottom: right.top }
+    flipped = Calculation { left, operation: :multiply, right }
+    steps.push(Step { skill: :divide, line: :calculation(flipped) })
+  }
+
+  product = Number { top: left.top * right.top, bottom: left.bottom * right.bottom }
+  steps.push(Step { skill: :multiply, line: :number(product) })
+  product
+}
+
 // Returns none if the fractions already match, or there's only one.
 fn renaming_skill(question: Question) -> Skill? {
   Calculation { left, right, .. } = question
@@ -85,6 +107,10 @@ fn renamed(number: Number, bottom: Bottom) -> Number {
   require bottom % number.bottom == 0
 
   Number { whole: number.whole, top: number.top * (bottom / number.bottom), bottom }
+}
+
+fn improper(number: Number) -> Number {
+  Number { top: number.improper_top(), bottom: number.bottom }
 }
 
 fn carried(number: Number) -> Number {

@@ -26,6 +26,17 @@ test "borrowing" {
   expect worked("2 1/3 − 1/2") == "2 2/6 − 3/6 (unrelated), 1 8/6 − 3/6 (borrow), 1 5/6 (subtract)"
 }
 
+test "multiplying" {
+  expect worked("2/3 × 3/4") == "6/12 (multiply), 1/2 (simplify)"
+  expect worked("3 × 2/5") == "3/1 × 2/5 (improper), 6/5 (multiply), 1 1/5 (carry)"
+}
+
+test "dividing" {
+  expect worked("1/3 ÷ 1/2") == "1/3 × 2/1 (divide), 2/3 (multiply)"
+  expect worked("1 1/2 ÷ 3/4")
+    == "3/2 ÷ 3/4 (improper), 3/2 × 4/3 (divide), 12/6 (multiply), 2 (carry)"
+}
+
 test "a mixed number is a skill in a question, but not in an answer" {
   expect Working.of(question("5 − 1 2/3")).needs(:mixed)
   expect not Working.of(question("5 − 2/3")).needs(:mixed)
