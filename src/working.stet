@@ -11,13 +11,24 @@ pub type Working {
   pub readonly answer: Number,
 }
   // Every line of a worked answer equals the question exactly.
-  claim every step in @steps { equal(of_line(step.line), of_calculation(@question)) }
+  claim all_equal(@steps, @question)
+  claim @steps.last() is some(step) and step.line == :number(@answer)
+  claim equal(of_number(@answer), of_calculation(@question))
+
+  // The answer is finished: there's no whole left in its fraction, which is in lowest terms.
+  claim @answer.top < @answer.bottom
+  claim if @answer.top > 0 { @answer.top.gcd(@answer.bottom) == 1 }
+
+spec fn all_equal(steps: [Step], question: Calculation) -> Bool {
+  every step in steps { equal(of_line(step.line), of_calculation(question)) }
+}
 
 pub fn Working.of(question: Question) -> Working {
-  var steps = List<Step>()
-  var answer = match question.operation {
-    :add | :subtract => add_or_subtract(question, edit steps)
-    :multiply | :divide => multiply_or_divide(question, edit steps)
+  claim result.question == question
+
+  var (steps, answer) = match question.operation {
+    :add | :subtract => add_or_subtract(question)
+    :multiply | :divide => multiply_or_divide(question)
   }
 
   if answer.top >= answer.bottom {
@@ -26,6 +37,11 @@ pub fn Working.of(question: Question) -> Working {
   }
 
   if answer.has_fraction() and answer.top.gcd(answer.bottom) > 1 {
+    proof values.equal_is_transitive(
+      of_number(simplified(answer)),
+      of_number(answer),
+      of_calculation(question),
+    )
     answer = simplified(answer)
     steps.push(Step { skill: :simplify, line: :number(answer) })
   }
@@ -42,32 +58,63 @@ pub fn Working.needs(self, skill: Skill) -> Bool {
   @steps.any(step => step.skill == skill)
 }
 
-fn add_or_subtract(question: Question, edit steps: List<Step>) -> Number {
-  operation = question.operation
+// Returns the steps as far as the first answer, and that answer.
+fn add_or_subtract(question: Question) -> (List<Step>, Number) {
+  require question.operation is :add | :subtract
+  claim all_equal(result.0, question)
+  claim result.0.last() is some(step) and step.line == :number(result.1)
+
+  var steps = List<Step>()
   bottom = common_bottom(question.left.bottom, question.right.bottom)
-  var left = renamed(question.left, bottom)
-  right = renamed(question.right, bottom)
+  var line = Calculation {
+    left: renamed(question.left, bottom),
+    operation: question.operation,
+    right: renamed(question.right, bottom),
+  }
+
+  proof values.rewriting_keeps_value(question, line)
   if renaming_skill(question) is some(skill) {
-    steps.push(Step { skill, line: :calculation(Calculation { left, operation, right }) })
+    steps.push(Step { skill, line: :calculation(line) })
   }
 
-  if operation == :add {
-    sum = Number { whole: left.whole + right.whole, top: left.top + right.top, bottom }
-    steps.push(Step { skill: :add, line: :number(sum) })
-    return sum
+  if line.operation == :subtract and line.left.top < line.right.top {
+    line.left = Number { whole: line.left.whole - 1, top: line.left.top + bottom, bottom }
+    steps.push(Step { skill: :borrow, line: :calculation(line) })
   }
 
-  if left.top < right.top {
-    left = Number { whole: left.whole - 1, top: left.top + bottom, bottom }
-    steps.push(Step { skill: :borrow, line: :calculation(Calculation { left, operation, right }) })
-  }
+  answer = combined(line)
+  proof values.equal_is_transitive(
+    of_number(answer),
+    of_calculation(line),
+    of_calculation(question),
+  )
+  steps.push(Step {
+    skill: if line.operation == :add { :add } else { :subtract },
+    line: :number(answer),
+  })
 
-  difference = Number { whole: left.whole - right.whole, top: left.top - right.top, bottom }
-  steps.push(Step { skill: :subtract, line: :number(difference) })
-  difference
+  (steps, answer)
 }
 
-fn multiply_or_divide(question: Question, edit steps: List<Step>) -> Number {
+// Adds or subtracts the wholes, and then the tops.
+fn combined(line: Calculation) -> Number {
+  require line.operation is :add | :subtract, line.left.bottom == line.right.bottom
+  claim equal(of_number(result), of_calculation(line))
+
+  Calculation { left, operation, right } = line
+  if operation == :add {
+    Number { whole: left.whole + right.whole, top: left.top + right.top, bottom: left.bottom }
+  } else {
+    Number { whole: left.whole - right.whole, top: left.top - right.top, bottom: left.bottom }
+  }
+}
+
+fn multiply_or_divide(question: Question) -> (List<Step>, Number) {
+  require question.operation is :multiply | :divide
+  claim all_equal(result.0, question)
+  claim result.0.last() is some(step) and step.line == :number(result.1)
+
+  var steps = List<Step>()
   left = improper(question.left)
   var right = improper(question.right)
   if question.left.has_whole() or question.right.has_whole() {
@@ -83,7 +130,7 @@ fn multiply_or_divide(question: Question, edit steps: List<Step>) -> Number {
 
   product = Number { top: left.top * right.top, bottom: left.bottom * right.bottom }
   steps.push(Step { skill: :multiply, line: :number(product) })
-  product
+  (steps, product)
 }
 
 // Returns none if the fractions already match, or there's only one.
@@ -105,6 +152,7 @@ pub fn common_bottom(a: Bottom, b: Bottom) -> Bottom { a / a.gcd(b) * b }
 
 fn renamed(number: Number, bottom: Bottom) -> Number {
   require bottom % number.bottom == 0
+  claim equal(of_number(result), of_number(number))
 
   Number { whole: number.whole, top: number.top * (bottom / number.bottom), bottom }
 }
@@ -114,6 +162,8 @@ fn improper(number: Number) -> Number {
 }
 
 fn carried(number: Number) -> Number {
+  claim of_number(result) == of_number(number)
+
   Number {
     ..number,
     whole: number.whole + number.top / number.bottom,
@@ -122,6 +172,16 @@ fn carried(number: Number) -> Number {
 }
 
 fn simplified(number: Number) -> Number {
+  claim equal(of_number(result), of_number(number))
+  claim result.top.gcd(result.bottom) == 1
+
   factor = number.top.gcd(number.bottom)
+  spec top = number.top / factor
+  spec bottom = number.bottom / factor
+  spec left_over = top.gcd(bottom)
+  prove number.top == (top / left_over) * (left_over * factor)
+  prove number.bottom == (bottom / left_over) * (left_over * factor)
+  prove number.top % (left_over * factor) == 0 and number.bottom % (left_over * factor) == 0
+  prove factor % (left_over * factor) == 0
   Number { whole: number.whole, top: number.top / factor, bottom: number.bottom / factor }
 }
