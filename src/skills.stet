@@ -1,4 +1,6 @@
 // The skills that a class may have learned. Effort is what a skill adds to a question's difficulty.
+import ./numbers { Calculation }
+import ./values
 
 pub table Skill | effort: Int | description: Str {
   add           | 1           | "add with a common denominator: 1/5 + 2/5"
@@ -12,4 +14,30 @@ pub table Skill | effort: Int | description: Str {
   carry         | 2           | "take the wholes out of an improper answer: 7/5 = 1 2/5"
   improper      | 2           | "write a whole or mixed number as a fraction, to multiply or divide: 1 2/3 = 5/3"
   simplify      | 2           | "put an answer in lowest terms: 6/8 = 3/4"
+}
+
+// What a question's own numbers show that it takes, with no steps traced. It's none for
+// simplifying, which depends on the denominator that the child works in.
+pub spec fn calls_for(question: Calculation, skill: Skill) -> Bool? {
+  Calculation { left, operation, right } = question
+  scales = operation is :multiply | :divide
+  unlike = not scales and left.top > 0 and right.top > 0 and left.bottom != right.bottom
+  one_divides = left.bottom % right.bottom == 0 or right.bottom % left.bottom == 0
+  left_part = left.top * right.bottom
+  right_part = right.top * left.bottom
+  value = values.of_calculation(question)
+  match skill {
+    :add => operation == :add
+    :subtract => operation == :subtract
+    :multiply => scales
+    :divide => operation == :divide
+    :mixed => (left.whole > 0 and left.top > 0) or (right.whole > 0 and right.top > 0)
+    :related => unlike and one_divides
+    :unrelated => unlike and not one_divides
+    :borrow => operation == :subtract and left_part < right_part
+    :carry if scales => value.top >= value.bottom
+    :carry => operation == :add and left_part + right_part >= left.bottom * right.bottom
+    :improper => scales and (left.whole > 0 or right.whole > 0)
+    :simplify => none
+  }
 }

@@ -1,6 +1,6 @@
 // Traces the steps that a child takes to answer a question.
 import ./numbers { Bottom, Calculation, Line, Number, Question }
-import ./skills { Skill }
+import ./skills { Skill, calls_for }
 import ./values { equal, of_calculation, of_line, of_number }
 
 pub data Step { skill: Skill, line: Line }
@@ -23,8 +23,21 @@ spec fn all_equal(steps: [Step], question: Calculation) -> Bool {
   every step in steps { equal(of_line(step.line), of_calculation(question)) }
 }
 
+// The steps before any carrying or simplifying have just the skills that the question takes.
+spec fn has_operation_skills(steps: [Step], question: Calculation) -> Bool {
+  every skill: Skill {
+    steps.any(step => step.skill == skill)
+      == (skill is not :mixed | :carry | :simplify and calls_for(question, skill) == true)
+  }
+}
+
 pub fn Working.of(question: Question) -> Working {
   claim result.question == question
+
+  // No skill is overlooked, and none is counted that the question doesn't take.
+  claim every skill: Skill {
+    if calls_for(question, skill) is some(is_needed) { result.needs(skill) == is_needed }
+  }
 
   var (steps, answer) = match question.operation {
     :add | :subtract => add_or_subtract(question)
@@ -63,6 +76,8 @@ fn add_or_subtract(question: Question) -> (List<Step>, Number) {
   require question.operation is :add | :subtract
   claim all_equal(result.0, question)
   claim result.0.last() is some(step) and step.line == :number(result.1)
+  claim has_operation_skills(result.0, question)
+  claim calls_for(question, :carry) == (result.1.top >= result.1.bottom)
 
   var steps = List<Step>()
   bottom = common_bottom(question.left.bottom, question.right.bottom)
@@ -73,6 +88,7 @@ fn add_or_subtract(question: Question) -> (List<Step>, Number) {
   }
 
   proof values.rewriting_keeps_value(question, line)
+  proof renaming_keeps_skills(question, line)
   if renaming_skill(question) is some(skill) {
     steps.push(Step { skill, line: :calculation(line) })
   }
@@ -96,6 +112,25 @@ fn add_or_subtract(question: Question) -> (List<Step>, Number) {
   (steps, answer)
 }
 
+// Over a common denominator, the tops alone show whether a child has to borrow or carry.
+proof fn renaming_keeps_skills(question: Calculation, line: Calculation) {
+  spec bottom = line.left.bottom
+
+  require line.right.bottom == bottom
+  require line.left.top * question.left.bottom == question.left.top * bottom
+  require line.right.top * question.right.bottom == question.right.top * bottom
+
+  claim calls_for(question, :borrow)
+    == (question.operation == :subtract and line.left.top < line.right.top)
+  claim if question.operation == :add {
+    calls_for(question, :carry) == (line.left.top + line.right.top >= bottom)
+  }
+
+  spec both = question.left.bottom * question.right.bottom
+  prove line.left.top * both == question.left.top * question.right.bottom * bottom
+  prove line.right.top * both == question.right.top * question.left.bottom * bottom
+}
+
 // Adds or subtracts the wholes, and then the tops.
 fn combined(line: Calculation) -> Number {
   require line.operation is :add | :subtract, line.left.bottom == line.right.bottom
@@ -113,6 +148,8 @@ fn multiply_or_divide(question: Question) -> (List<Step>, Number) {
   require question.operation is :multiply | :divide
   claim all_equal(result.0, question)
   claim result.0.last() is some(step) and step.line == :number(result.1)
+  claim has_operation_skills(result.0, question)
+  claim calls_for(question, :carry) == (result.1.top >= result.1.bottom)
 
   var steps = List<Step>()
   left = improper(question.left)
