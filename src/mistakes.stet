@@ -1,0 +1,100 @@
+// The mistaken methods, and the answers that they give. Each is one slip, with the rest done right.
+import ./numbers { Bottom, Calculation, Number, Operation, Question }
+import ./working { common_bottom }
+
+pub table Mistake     | description: Str {
+  bottoms_combined    | "adds or subtracts the bottoms too: 1/2 + 1/3 = 2/5"
+  bottoms_multiplied  | "multiplies the bottoms, but leaves the tops: 1/4 + 1/6 = 2/24"
+  tops_unchanged      | "finds the common denominator, but leaves the tops: 1/4 + 1/6 = 2/12"
+  larger_bottom_kept  | "keeps the larger bottom: 1/4 + 1/6 = 2/6"
+  renamed_by_adding   | "renames by adding the same to top and bottom: 1/2 + 1/8 = 7/8 + 1/8"
+  wholes_ignored      | "ignores the wholes: 3 4/5 − 1 1/5 = 3/5"
+  smaller_from_larger | "turns the fractions around instead of borrowing: 4 1/5 − 2/5 = 4 1/5"
+  borrowed_and_turned | "takes one from the whole, but turns the fractions around: 5 − 2/3 = 4 2/3"
+  whole_not_reduced   | "borrows without reducing the whole: 5 − 2/3 = 5 3/3 − 2/3"
+  ten_borrowed        | "borrows ten, as in column subtraction: 4 1/5 − 2/5 = 3 11/5 − 2/5"
+  ten_carried         | "carries ten, as in column addition: 7/8 + 6/8 = 13/8 = 1 3/8"
+}
+
+// The value of a mistaken answer, which may be below zero.
+pub data Attempt { top: Int, bottom: Bottom }
+
+// Returns each answer that the mistake may lead to, or none if the question gives no chance of it.
+pub fn Mistake.attempts(self, question: Question) -> List<Attempt> {
+  match question.operation {
+    :add | :subtract => @sum_attempts(question)
+    :multiply | :divide => []
+  }
+}
+
+fn Mistake.sum_attempts(self, question: Question) -> List<Attempt> {
+  Calculation { left, operation, right } = question
+  two_fractions = left.has_fraction() and right.has_fraction()
+  unlike = two_fractions and left.bottom != right.bottom
+
+  // The question as it's rightly renamed.
+  bottom = common_bottom(left.bottom, right.bottom)
+  left_top = left.top * (bottom / left.bottom)
+  right_top = right.top * (bottom / right.bottom)
+  wholes = if operation == :add { left.whole + right.whole } else { left.whole - right.whole }
+  borrows = operation == :subtract and left_top < right_top
+
+  match self {
+    :bottoms_combined if two_fractions and operation == :add =>
+      finished(operation, wholes, left.top, right.top, left.bottom + right.bottom)
+    :bottoms_combined if unlike =>
+      finished(operation, wholes, left.top, right.top, (left.bottom - right.bottom).abs())
+    :bottoms_multiplied if two_fractions =>
+      finished(operation, wholes, left.top, right.top, left.bottom * right.bottom)
+    :tops_unchanged if unlike => finished(operation, wholes, left.top, right.top, bottom)
+    :larger_bottom_kept if unlike =>
+      finished(operation, wholes, left.top, right.top, max(left.bottom, right.bottom))
+    :renamed_by_adding if unlike => finished(
+      operation,
+      wholes,
+      left.top + bottom - left.bottom,
+      right.top + bottom - right.bottom,
+      bottom,
+    )
+    :wholes_ignored if left.has_whole() or right.has_whole() =>
+      finished(operation, 0, left_top, right_top, bottom)
+    :smaller_from_larger if borrows => [mixed(wholes, right_top - left_top, bottom)]
+    :borrowed_and_turned if borrows => [mixed(wholes - 1, right_top - left_top, bottom)]
+    :whole_not_reduced if borrows => [mixed(wholes, left_top + bottom - right_top, bottom)]
+    :ten_borrowed if borrows => finished(operation, wholes - 1, left_top + 10, right_top, bottom)
+    :ten_carried if operation == :add => with_ten_carried(wholes, left_top + right_top, bottom)
+    else => []
+  }
+}
+
+// Adds or subtracts the tops. If the second is too large to take away, one child borrows and
+// another takes the smaller from the larger, so both answers count.
+fn finished(
+  operation: Operation,
+  wholes: Int,
+  first: Int,
+  second: Int,
+  bottom: Bottom,
+) -> List<Attempt> {
+  if operation == :add { return [mixed(wholes, first + second, bottom)] }
+  if first >= second { return [mixed(wholes, first - second, bottom)] }
+  [mixed(wholes, first - second, bottom), mixed(wholes, second - first, bottom)]
+}
+
+fn with_ten_carried(wholes: Int, top: Int, bottom: Bottom) -> List<Attempt> {
+  if top >= bottom and top >= 10 { [mixed(wholes + top / 10, top % 10, bottom)] } else { [] }
+}
+
+fn mixed(whole: Int, top: Int, bottom: Bottom) -> Attempt {
+  Attempt { top: whole * bottom + top, bottom }
+}
+
+// Whether a listed mistake leads to this answer, in lowest terms or not.
+pub fn is_lucky(question: Question, answer: Number) -> Bool {
+  Mistake.all.any(mistake => mistake.gives(question, answer))
+}
+
+fn Mistake.gives(self, question: Question, answer: Number) -> Bool {
+  @attempts(question)
+    .any(attempt => attempt.top * answer.bottom == answer.improper_top() * attempt.bottom)
+}
