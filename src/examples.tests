@@ -28,3 +28,12 @@ pub fn calculation(text: Str) -> Calculation {
 }
 
 pub fn question(text: Str) -> Question { calculation(text) }
+
+// For generating the numbers in a question.
+pub data Operand { whole: Digit, top: Digit, rest: Positive } where whole > 0 or top > 0
+pub type Digit = Int where 0 <= it <= 9
+pub type Positive = Int where 1 <= it <= 9
+
+pub fn Operand.number(self) -> Number {
+  Number { whole: @whole, top: @top, bottom: if @top == 0 { 1 } else { @top + @rest } }
+}

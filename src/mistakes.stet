@@ -14,6 +14,11 @@ pub table Mistake     | description: Str {
   whole_not_reduced   | "borrows without reducing the whole: 5 − 2/3 = 5 3/3 − 2/3"
   ten_borrowed        | "borrows ten, as in column subtraction: 4 1/5 − 2/5 = 3 11/5 − 2/5"
   ten_carried         | "carries ten, as in column addition: 7/8 + 6/8 = 13/8 = 1 3/8"
+  bottom_kept         | "keeps a common denominator when multiplying or dividing: 2/5 × 2/5 = 4/5"
+  parts_multiplied    | "multiplies wholes and fractions separately: 2 1/2 × 3 1/3 = 6 1/6"
+  whole_added_to_top  | "makes a mixed number improper by adding: 2 1/3 × 1/2 = 3/3 × 1/2"
+  first_flipped       | "flips the first fraction instead of the divisor: 2/3 ÷ 1/4 = 3/2 × 1/4"
+  wrong_operation     | "uses another operation, as by forgetting to flip: 2/3 ÷ 1/4 = 2/3 × 1/4"
 }
 
 // The value of a mistaken answer, which may be below zero.
@@ -21,9 +26,11 @@ pub data Attempt { top: Int, bottom: Bottom }
 
 // Returns each answer that the mistake may lead to, or none if the question gives no chance of it.
 pub fn Mistake.attempts(self, question: Question) -> List<Attempt> {
+  if self == :wrong_operation { return with_other_operations(question) }
+
   match question.operation {
     :add | :subtract => @sum_attempts(question)
-    :multiply | :divide => []
+    :multiply | :divide => @product_attempts(question)
   }
 }
 
@@ -79,6 +86,63 @@ fn finished(
   if operation == :add { return [mixed(wholes, first + second, bottom)] }
   if first >= second { return [mixed(wholes, first - second, bottom)] }
   [mixed(wholes, first - second, bottom), mixed(wholes, second - first, bottom)]
+}
+
+fn Mistake.product_attempts(self, question: Question) -> List<Attempt> {
+  Calculation { left, operation, right } = question
+  has_mixed = left.is_mixed() or right.is_mixed()
+  like = left.has_fraction() and right.has_fraction() and left.bottom == right.bottom
+  (first, second) = (improper(left), improper(right))
+
+  match self {
+    :wholes_ignored if has_mixed => [scaled(without_whole(left), operation, without_whole(right))]
+    :ten_carried => {
+      product = scaled(first, operation, second)
+      with_ten_carried(0, product.top, product.bottom)
+    }
+    :bottom_kept if like => [scaled(first, operation, Attempt { top: second.top, bottom: 1 })]
+    :parts_multiplied if operation == :multiply and left.is_mixed() and right.is_mixed() => [
+      mixed(left.whole * right.whole, left.top * right.top, left.bottom * right.bottom),
+    ]
+    :whole_added_to_top if has_mixed => [scaled(whole_added(left), operation, whole_added(right))]
+    :first_flipped if operation == :divide => [scaled(second, :divide, first)]
+    else => []
+  }
+}
+
+// A child may subtract or divide the numbers in either order.
+fn with_other_operations(question: Question) -> List<Attempt> {
+  (first, second) = (improper(question.left), improper(question.right))
+  (first_top, second_top) = (first.top * second.bottom, second.top * first.bottom)
+  bottom = first.bottom * second.bottom
+  Operation.all.filter(other => other != question.operation).flat_map(other => {
+    attempts: List<Attempt> = match other {
+      :add => [Attempt { top: first_top + second_top, bottom }]
+      :subtract => [Attempt { top: (first_top - second_top).abs(), bottom }]
+      :multiply => [scaled(first, :multiply, second)]
+      :divide => [scaled(first, :divide, second), scaled(second, :divide, first)]
+    }
+
+    attempts
+  })
+}
+
+fn scaled(first: Attempt, operation: Operation, second: Attempt) -> Attempt {
+  if operation == :divide {
+    Attempt { top: first.top * second.bottom, bottom: first.bottom * second.top }
+  } else {
+    Attempt { top: first.top * second.top, bottom: first.bottom * second.bottom }
+  }
+}
+
+fn improper(number: Number) -> Attempt { mixed(number.whole, number.top, number.bottom) }
+
+fn without_whole(number: Number) -> Attempt {
+  improper(if number.is_mixed() { Number { ..number, whole: 0 } } else { number })
+}
+
+fn whole_added(number: Number) -> Attempt {
+  Attempt { top: number.whole + number.top, bottom: number.bottom }
 }
 
 fn with_ten_carried(wholes: Int, top: Int, bottom: Bottom) -> List<Attempt> {

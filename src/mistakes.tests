@@ -1,4 +1,4 @@
-import ./examples { number, question }
+import ./examples { Operand, number, question }
 import ./working { Working }
 
 fn lucky_mistakes(text: Str) -> List<Mistake> {
@@ -24,20 +24,31 @@ test "each mistake does what its description shows" {
 // Finishes an example that stops at the mistaken line.
 fn finish(line: Calculation) -> Number {
   (left, right) = (line.left.improper_top(), line.right.improper_top())
-  Number {
-    top: if line.operation == :add { left + right } else { left - right },
-    bottom: line.left.bottom,
+  match line.operation {
+    :add => Number { top: left + right, bottom: line.left.bottom }
+    :subtract => Number { top: left - right, bottom: line.left.bottom }
+    :multiply => Number { top: left * right, bottom: line.left.bottom * line.right.bottom }
+    :divide => panic("no example stops at a division")
   }
 }
 
 test "sums and differences that a mistake gets right" {
   expect lucky_mistakes("3/4 − 2/3") == [:bottoms_multiplied, :tops_unchanged]
-  expect lucky_mistakes("1/2 − 1/3") == [:renamed_by_adding]
+  expect lucky_mistakes("1/2 − 1/3") == [:renamed_by_adding, :wrong_operation]
   expect lucky_mistakes("3 3/5 − 3 1/5") == [:wholes_ignored]
   expect lucky_mistakes("5 − 1/2") == [:borrowed_and_turned]
   expect lucky_mistakes("3 1/4 − 1 3/4") == [:borrowed_and_turned]
   expect lucky_mistakes("4 1/10 − 3/10") == [:ten_borrowed]
   expect lucky_mistakes("7/10 + 3/5") == [:ten_carried]
+}
+
+test "products and quotients that a mistake gets right" {
+  expect lucky_mistakes("1/4 × 1/3") == [:wrong_operation]  // 1/3 − 1/4
+  expect lucky_mistakes("3 × 1 1/2") == [:wrong_operation]  // 3 + 1 1/2
+  expect lucky_mistakes("2/3 ÷ 1") == [:wrong_operation]
+  expect lucky_mistakes("2/3 ÷ 2/3") == [:first_flipped]
+  expect lucky_mistakes("2 2/3 ÷ 1 1/3") == [:wholes_ignored, :whole_added_to_top]
+  expect lucky_mistakes("4/5 ÷ 2/3") == [:ten_carried]
 }
 
 test "tops that can't be subtracted are tried both ways" {
@@ -48,4 +59,16 @@ test "tops that can't be subtracted are tried both ways" {
 test "a mistake doesn't count where it's the right method" {
   expect lucky_mistakes(each("1/5 + 2/5", "7/10 − 4/10", "3/10 + 4/10", "5 − 2/3", "3 1/4 − 2"))
     == []
+}
+
+test "turning a sum or a product around doesn't change whether it's lucky" (
+  first: Operand,
+  second: Operand,
+  multiplies: Bool,
+) {
+  operation: Operation = if multiplies { :multiply } else { :add }
+  answer =
+    Working.of(Calculation { left: first.number(), operation, right: second.number() }).answer
+  expect is_lucky(Calculation { left: first.number(), operation, right: second.number() }, answer)
+    == is_lucky(Calculation { left: second.number(), operation, right: first.number() }, answer)
 }
