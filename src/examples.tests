@@ -1,5 +1,7 @@
 // Lets tests write numbers and questions as they're printed.
+import ./lesson { Lesson, MaxWhole }
 import ./numbers { Calculation, Number, Operation, Question }
+import ./skills { Skill }
 
 pub fn number(text: Str) -> Number {
   var parsed = Number {}
@@ -36,4 +38,13 @@ pub type Positive = Int where 1 <= it <= 9
 
 pub fn Operand.number(self) -> Number {
   Number { whole: @whole, top: @top, bottom: if @top == 0 { 1 } else { @top + @rest } }
+}
+
+pub fn lesson_of(
+  skills: [Skill],
+  focus: Skill,
+  denominators: [Int] = [2, 3, 4, 5, 6, 8, 10, 12],
+  max_whole: MaxWhole = 9,
+) -> Lesson {
+  Lesson { skills: Set.of(skills), focus, denominators: Set.of(denominators), max_whole }
 }

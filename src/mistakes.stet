@@ -1,5 +1,6 @@
 // The mistaken methods, and the answers that they give. Each is one slip, with the rest done right.
 import ./numbers { Bottom, Calculation, Number, Operation, Question }
+import ./values { Value, equal, of_number }
 import ./working { common_bottom }
 
 pub table Mistake     | description: Str {
@@ -155,6 +156,12 @@ fn mixed(whole: Int, top: Int, bottom: Bottom) -> Attempt {
 
 // Whether a listed mistake leads to this answer, in lowest terms or not.
 pub fn is_lucky(question: Question, answer: Number) -> Bool {
+  claim result == any mistake: Mistake {
+    any attempt in mistake.attempts(question) {
+      equal(Value { top: attempt.top, bottom: attempt.bottom }, of_number(answer))
+    }
+  }
+
   Mistake.all.any(mistake => mistake.gives(question, answer))
 }
 

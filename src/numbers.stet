@@ -63,3 +63,10 @@ pub Line is Shown {
     }
   }
 }
+
+pub fn Line.numbers(self) -> List<Number> {
+  match self {
+    :calculation(calculation) => [calculation.left, calculation.right]
+    :number(number) => [number]
+  }
+}

@@ -19,6 +19,13 @@ pub type Working {
   claim @answer.top < @answer.bottom
   claim if @answer.top > 0 { @answer.top.gcd(@answer.bottom) == 1 }
 
+  // No skill is overlooked, and none is counted that the question doesn't take.
+  claim every skill: Skill {
+    if skill is not :mixed | :simplify {
+      calls_for(@question, skill) == @steps.any(step => step.skill == skill)
+    }
+  }
+
 spec fn all_equal(steps: [Step], question: Calculation) -> Bool {
   every step in steps { equal(of_line(step.line), of_calculation(question)) }
 }
@@ -33,11 +40,6 @@ spec fn has_operation_skills(steps: [Step], question: Calculation) -> Bool {
 
 pub fn Working.of(question: Question) -> Working {
   claim result.question == question
-
-  // No skill is overlooked, and none is counted that the question doesn't take.
-  claim every skill: Skill {
-    if calls_for(question, skill) is some(is_needed) { result.needs(skill) == is_needed }
-  }
 
   var (steps, answer) = match question.operation {
     :add | :subtract => add_or_subtract(question)
@@ -63,6 +65,8 @@ pub fn Working.of(question: Question) -> Working {
 }
 
 pub fn Working.needs(self, skill: Skill) -> Bool {
+  claim if calls_for(@question, skill) is some(is_needed) { result == is_needed }
+
   // Mixed numbers have no step of their own, since a child deals with them all the way through.
   if skill == :mixed {
     return @question.left.is_mixed() or @question.right.is_mixed()
