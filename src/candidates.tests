@@ -1,0 +1,34 @@
+import ./examples { lesson_of }
+
+fn listed(lesson: Lesson) -> List<Text> {
+  var texts = List<Text>()
+  for_each(lesson, question => texts.push("{question}"))
+  texts
+}
+
+test "every difference of thirds is a candidate" {
+  expect listed(lesson_of([:subtract], :subtract, [3], max_whole: 1)).sorted() == [
+    "1 1/3 − 1", "1 1/3 − 1/3", "1 1/3 − 2/3", "1 2/3 − 1", "1 2/3 − 1 1/3", "1 2/3 − 1/3",
+    "1 2/3 − 2/3", "1 − 1/3", "1 − 2/3", "2/3 − 1/3",
+  ]
+}
+
+test "a sum or a product comes in one order" {
+  texts = listed(lesson_of([:add, :multiply], :add))
+  expect Set.of(texts).size == texts.size
+  (one, other) =
+    each(("1/3 + 1/4", "1/4 + 1/3"), ("1/5 + 2 1/5", "2 1/5 + 1/5"), ("3 × 2/5", "2/5 × 3"))
+  expect texts.has(one) != texts.has(other)
+}
+
+test "a fraction is in lowest terms, unless it shows a common denominator" {
+  texts = listed(lesson_of([:subtract], :subtract))
+  expect texts.has("4/8 − 1/8")
+  expect not texts.has(each("4/8 − 1/4", "5 − 2/4"))
+}
+
+test "there are no questions without fractions or without work, or past the times tables" {
+  texts = listed(lesson_of(Skill.all, :add))
+  expect texts.has("3 + 1 1/2") and texts.has("1/2 × 2 2/5")
+  expect not texts.has(each("3 − 1", "3 + 1/2", "1/2 + 3", "1/2 × 2 3/5", "2 3/5 ÷ 1/2"))
+}
