@@ -1,0 +1,59 @@
+import ./examples { lesson_of, question }
+
+// Three questions in thirds qualify, and eight harder ones in fifths.
+fn few() -> Lesson {
+  lesson_of([:subtract, :borrow], :borrow, [2, 3, 5], max_whole: 2)
+}
+
+fn sizes(pack: Pack) -> List<Int> { pack.sheets.map(sheet => sheet.size) }
+
+test "the sheets are full when enough questions qualify" (seed: Int) {
+  pack = Pack.make(lesson_of([:subtract, :borrow], :borrow), 3, 20, seed)
+  expect sizes(pack) == [20, 20, 20]
+  expect Set.of(pack.difficulties).size == 4
+}
+
+test "the sheets are shortened when too few qualify" (seed: Int) {
+  expect sizes(Pack.make(few(), 1, 20, seed)) == [11]
+  expect sizes(Pack.make(few(), 2, 20, seed)) == [5, 5]
+  expect Pack.make(few(), 4, 20, seed).difficulties == [5, 5]
+  expect Pack.make(few(), 9, 20, seed) fails TooFew { qualifying: 11 }
+}
+
+test "the largest counts are only too many" {
+  expect sizes(Pack.make(few(), 2, Int.max_value(), 1)) == [5, 5]
+  expect Pack.make(few(), Int.max_value(), Int.max_value(), 1) fails TooFew { qualifying: 11 }
+}
+
+test "a seed repeats its questions, and another seed gives others" {
+  lesson = lesson_of([:add, :related, :carry], :carry)
+  expect Pack.make(lesson, 2, 5, 1).sheets == Pack.make(lesson, 2, 5, 1).sheets
+  expect Pack.make(lesson, 2, 5, 1).sheets != Pack.make(lesson, 2, 5, 2).sheets
+}
+
+expect spread([9, 0, 1, 9], 7) == [0, 0, 0, 2, 3, 3, 3]
+expect spread([9, 9, 9, 9, 9, 9], 3) == [1, 3, 5]
+
+test "a spread uses all the room that it needs, and no more than there is" (
+  room: List<u8>,
+  extra: u8,
+) {
+  chosen = spread(room.map(limit => Int(limit)), Int(extra) + 1)
+  expect chosen.size == min(Int(extra) + 1, room.sum(limit => Int(limit)))
+  for score, limit in room {
+    expect chosen.count(each_score => each_score == score) <= limit
+  }
+}
+
+fn repeats(first: Str, second: Str) -> Bool {
+  (one, other) = (Working.of(question(first)), Working.of(question(second)))
+  expect has_repeats([[one], [other]]) == has_repeats([[one, other]])
+  has_repeats([[one, other]])
+}
+
+test "a repeat is noticed on the same sheet or another, even turned around" {
+  expect repeats("5 − 2/3", "5 − 2/3")
+    and repeats("1/3 + 1/4", "1/4 + 1/3")
+    and repeats("3 × 1/4", "1/4 × 3")
+  expect not repeats("1/3 ÷ 1/4", "1/4 ÷ 1/3") and not repeats("1/3 + 1/3", "1/3 × 1/3")
+}
