@@ -1,0 +1,30 @@
+import ./examples { lesson_of, question }
+import ./pack { Pack }
+
+fn sheet_of(texts: [Str]) -> List<Working> { texts.map(text => Working.of(question(text))) }
+
+test "a key shows each step, and what was done" {
+  expect answers(sheet_of(["5 − 2/3", "2 1/6 − 1/2"])) == """
+    1)    5 − 2/3
+        = 4 3/3 − 2/3  borrow one whole
+        = 4 1/3        subtract
+
+    2)    2 1/6 − 1/2
+        = 2 1/6 − 3/6  rename one fraction
+        = 1 7/6 − 3/6  borrow one whole
+        = 1 4/6        subtract
+        = 1 2/3        simplify
+
+    """
+}
+
+test "each worksheet and each key starts a page" {
+  pack = Pack.make(lesson_of([:subtract], :subtract), 2, 3, 7)
+  pages = render(Checked.of(pack), 7).split_text(page_break).list()
+  expect pages.map(page => page.lines()[0]) == [
+    "Fractions: set 7, worksheet 1",
+    "Fractions: set 7, worksheet 2",
+    "Fractions: set 7, worksheet 1, answer key",
+    "Fractions: set 7, worksheet 2, answer key",
+  ]
+}
