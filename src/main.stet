@@ -1,1 +1,73 @@
-fn main() {}
+// worksheets make --skills LIST --focus SKILL [OPTIONS]
+// worksheets skills
+// worksheets mistakes
+import cli
+import glue
+import io
+import system
+import unicode
+import ./checked { Checked, Disagreement }
+import ./mistakes { Mistake }
+import ./options { Command, Make }
+import ./pack { Pack }
+import ./pages
+import ./skills { Skill }
+
+fn main() -> u8 {
+  command = cli.read<Command>("worksheets") catch e { return cli.report(e) }
+  match command {
+    :make(options) => make(options)
+    :skills => print_table(Skill.all.map(skill => (skill.name, skill.description)))
+    :mistakes => print_table(Mistake.all.map(mistake => (mistake.name, mistake.description)))
+  }
+}
+
+fn make(options: Make) -> u8 {
+  seed = options.seed else (1 + Random.below(99_999))
+  pack = Pack.make(options.lesson(), options.sheets, options.questions, seed) catch e {
+    return report(1, "nothing was printed. {shortage(e.qualifying, options.sheets)}")
+  }
+
+  checked = Checked.of(pack) catch e {
+    return match e {
+      Disagreement(found) => report(3, "nothing was printed, since Python found that {found.fault}")
+      glue.LibraryError(error) =>
+        report(3, "nothing was printed, since Python's check failed: {error.message}")
+    }
+  }
+
+  length = pack.difficulties.size
+  if length < options.questions {
+    warn(
+      "each sheet has {length.with_noun("question", "questions")}, not {options.questions}. {shortage(pack.qualifying, options.sheets)}"
+    )
+  }
+
+  print(pages.render(checked, seed))
+}
+
+fn shortage(qualifying: Int, sheets: Int) -> Text {
+  if qualifying == 0 {
+    return "No question qualifies. Try more skills or denominators."
+  }
+
+  found = "Only {qualifying.with_noun("question qualifies", "questions qualify")}"
+  if sheets == 1 { return "{found}. Try more skills or denominators." }
+  "{found}, and the {sheets} sheets have to match without sharing any. Try more skills or denominators, or fewer sheets."
+}
+
+fn print_table(entries: [(Str, Str)]) -> u8 {
+  print(unicode.format_table(entries.map(((name, description)) => ["{name}", "{description}"]), []))
+}
+
+fn print(text: Str) -> u8 {
+  io.write_stdout(text) catch e { return report(3, "the output is incomplete: {e}") }
+  0
+}
+
+fn warn(message: Str) { Log.line("worksheets: {system.unquoted_line(message)}") }
+
+fn report(exit_code: u8, message: Str) -> u8 {
+  warn(message)
+  exit_code
+}

@@ -1,0 +1,78 @@
+// These tests run the real main on a simulated machine.
+import server/scenarios { CommandResult, run_command }
+import ./checker { Checker }
+
+fn with_tool(scene: fn()) { scenarios.run(main, autostart: false, scene) }
+
+const borrowing = "make --skills subtract,borrow --focus borrow"
+
+fn refusal(exit_code: u8, message: Str) -> CommandResult {
+  CommandResult { exit_code, stderr: "worksheets: {message}\n" }
+}
+
+test "twenty questions on borrowing, on three sheets with their keys" with scenarios {
+  with_tool(() => {
+    result = run_command(borrowing)
+    expect result.exit_code == 0 and result.stderr == ""
+    expect result.stdout.count("Name:") == 3 and result.stdout.count("answer key") == 3
+    expect result.stdout.count("borrow one whole") == 60
+  })
+}
+
+test "the set number prints the same worksheets again" with scenarios {
+  with_tool(() => {
+    first = run_command(borrowing)
+    seed = first.stdout.words().get(2) else panic("the title has no set number")
+    expect run_command("{borrowing} --seed {seed.trim_suffix(",")}") == first
+  })
+}
+
+test "a short sheet is printed with a warning" with scenarios {
+  with_tool(() => {
+    result = run_command("{borrowing} --denominators 3 --max-whole 2 --sheets 1")
+    expect result.exit_code == 0 and result.stdout.count("borrow one whole") == 3
+    expect result.stderr
+      == "worksheets: each sheet has 3 questions, not 20. Only 3 questions qualify. Try more skills or denominators.\n"
+  })
+}
+
+test "an empty sheet isn't printed" with scenarios {
+  with_tool(() => {
+    expect run_command("{borrowing} --denominators 2,10")
+      == refusal(1, "nothing was printed. No question qualifies. Try more skills or denominators.")
+    expect run_command("{borrowing} --denominators 3 --max-whole 1") == refusal(
+      1,
+      "nothing was printed. Only 2 questions qualify, and the 3 sheets have to match without sharing any. Try more skills or denominators, or fewer sheets.",
+    )
+  })
+}
+
+test "nothing is printed if Python disagrees" with scenarios {
+  Checker.find_faults.answer_next(["1/2 doesn't equal 1/3"])
+  with_tool(() => {
+    expect run_command(borrowing)
+      == refusal(3, "nothing was printed, since Python found that 1/2 doesn't equal 1/3")
+  })
+}
+
+test "a wrong option is refused" with scenarios {
+  with_tool(() => {
+    expect run_command("make --skills subtract --focus borrow")
+      == refusal(2, "--focus has to be one of --skills (see --help)")
+    for option in [
+      "--skills borow", "--sheets 0", "--questions 0", "--denominators 101", "--max-whole 10",
+    ] {
+      result = run_command("{borrowing} {option}")
+      expect result.exit_code == 2
+        and result.stdout == ""
+        and result.stderr.contains(option.cut(' ').0)
+    }
+  })
+}
+
+test "the skills and the mistakes are listed" with scenarios {
+  with_tool(() => {
+    expect run_command("skills").stdout.lines().size == Skill.all.size
+    expect run_command("mistakes").stdout.lines().size == Mistake.all.size
+  })
+}

@@ -1,0 +1,78 @@
+// The command line.
+import cli
+import ./lesson { Denominator, Lesson, MaxWhole }
+import ./pack { Count }
+import ./skills { Skill }
+
+// Prints fraction worksheets that need only the skills a class has learned, with worked answers.
+pub type Command =
+  | make(Make)  // print worksheets and their answer keys
+  | skills      // list the skills
+  | mistakes    // list the mistaken methods, which get no question right
+
+pub Command is cli.Cli
+
+pub data Make {
+  skills: Skills,         // the skills that the class has learned, as in subtract,borrow
+  focus: Skill,           // the skill that every question practices
+  questions: Count = 20,  // on each worksheet
+  sheets: Count = 3,      // how many worksheets to print
+  // those allowed, as in 2-6,8
+  denominators: Denominators = Denominators { list: [2, 3, 4, 5, 6, 8, 10, 12] },
+  max_whole: MaxWhole = 9,  // the largest whole number in a question
+  seed: Int?,               // the set number of worksheets to print again
+} where skills.list.has(focus), "--focus has to be one of --skills"
+
+pub Make is cli.Cli {
+  skills as "--skills LIST", focus as "--focus SKILL", denominators as "--denominators LIST"
+}
+
+pub fn Make.lesson(self) -> Lesson {
+  Lesson {
+    skills: Set.of(@skills.list),
+    focus: @focus,
+    denominators: Set.of(@denominators.list),
+    max_whole: @max_whole,
+  }
+}
+
+pub data Skills { list: List<Skill> }
+
+pub Skills is Shown {
+  fn text(self) -> Text { @list.map(skill => skill.name).join(",") }
+}
+
+pub Skills is FromText {
+  misfit = "has to be names that `worksheets skills` lists, with commas between them"
+
+  fn read(text: Str) -> Skills? {
+    var list = List<Skill>()
+    for name in text.split(',') { list.push(try Skill.from_name(name.trim())) }
+    Skills { list }
+  }
+}
+
+pub data Denominators { list: List<Int> }
+
+pub Denominators is Shown {
+  fn text(self) -> Text { @list.map(bottom => "{bottom}").join(",") }
+}
+
+pub Denominators is FromText {
+  misfit = "has to be numbers or ranges from 2 to 100, as in 2-6,8,10"
+
+  fn read(text: Str) -> Denominators? {
+    var list = List<Int>()
+    for item in text.split(',') {
+      (first, last) = item.cut('-')
+      low = try read_denominator(first)
+      high = try read_denominator(last else first)
+      if low > high { return none }
+      for bottom in low..=high { list.push_unique(bottom) }
+    }
+
+    Denominators { list }
+  }
+}
+
+fn read_denominator(text: Str) -> Denominator? { Denominator.of(try text.trim().to_int()) }
