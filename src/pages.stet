@@ -1,10 +1,13 @@
 // Lays out the worksheets and their answer keys as plain text.
 import unicode
 import ./checked { Checked }
+import ./numbers { Calculation, Number }
 import ./skills { Skill }
 import ./working { Working }
 
 const page_break = "\x0c"
+const per_row = 2
+const column_width = 40
 
 // The keys come last, so that they can be kept back from the class.
 pub fn render(checked: Checked, seed: Int) -> Text {
@@ -18,10 +21,53 @@ pub fn render(checked: Checked, seed: Int) -> Text {
   (worksheets + keys).join(page_break)
 }
 
+// Twenty questions fit on a page of 80 columns and 60 lines, with room to answer.
 fn questions(sheet: [Working]) -> Text {
   var text = ""
-  for at, working in sheet { text.add("{label(at, sheet)}  {working.question} =\n\n") }
+  for first in 0..sheet.size by per_row {
+    var row = Stacked {}
+    for at in first..min(first + per_row, sheet.size) {
+      row.pad_to((at - first) * column_width)
+      row.add_question(label(at, sheet), sheet[at].question)
+    }
+
+    text.add("\n{row.above.trim_end()}\n{row.middle}\n{row.below.trim_end()}\n\n")
+  }
+
   text
+}
+
+// Three lines of equal width, so that a fraction's top can sit over its bottom.
+type Stacked { above: Text = "", middle: Text = "", below: Text = "" }
+
+fn Stacked.add_question(edit self, label: Str, question: Calculation) {
+  @add_text("{label}   ")
+  @add_number(question.left)
+  @add_text("  {question.operation.sign}  ")
+  @add_number(question.right)
+  @add_text("  =")
+}
+
+fn Stacked.add_number(edit self, number: Number) {
+  if number.has_whole() { @add_text("{number.whole}") }
+  if number.is_mixed() { @add_text(" ") }
+  if number.has_fraction() {
+    width = "{number.bottom}".size
+    @above.add("{number.top}".pad_start(width))
+    @middle.add("─".repeat(width))
+    @below.add("{number.bottom}")
+  }
+}
+
+fn Stacked.add_text(edit self, text: Str) {
+  blank = " ".repeat(text.char_count())
+  @above.add(blank)
+  @middle.add(text)
+  @below.add(blank)
+}
+
+fn Stacked.pad_to(edit self, width: Size) {
+  @add_text(" ".repeat(max(width - @middle.char_count(), 0)))
 }
 
 fn answers(sheet: [Working]) -> Text {

@@ -3,6 +3,21 @@ import ./pack { Pack }
 
 fn sheet_of(texts: [Str]) -> List<Working> { texts.map(text => Working.of(question(text))) }
 
+test "a worksheet stacks its fractions, two questions to a row" {
+  expect questions(sheet_of(["5 − 2/3", "2 1/12 + 11/12", "1/2 ÷ 3"])).lines() == [
+    "",
+    "           2                                    1     11",
+    "1)   5  −  ─  =                         2)   2 ──  +  ──  =",
+    "           3                                   12     12",
+    "",
+    "",
+    "     1",
+    "3)   ─  ÷  3  =",
+    "     2",
+    "",
+  ]
+}
+
 test "a key shows each step, and what was done" {
   expect answers(sheet_of(["5 − 2/3", "2 1/6 − 1/2"])) == """
     1)    5 − 2/3
