@@ -1,0 +1,201 @@
+#!/usr/bin/env python3
+"""Compares what the built program prints with a slow, plain model that shares none of its code."""
+import itertools
+import math
+import operator
+import os
+import random
+import re
+import subprocess
+from collections import namedtuple
+from fractions import Fraction
+
+OPERATIONS = {"+": operator.add, "−": operator.sub, "×": operator.mul, "÷": operator.truediv}
+SKILLS = "add subtract multiply divide mixed related unrelated borrow carry improper simplify".split()
+
+
+class Number(namedtuple("Number", "whole top bottom")):
+    part = property(lambda self: Fraction(self.top, self.bottom))
+    value = property(lambda self: self.whole + self.part)
+    improper_top = property(lambda self: self.whole * self.bottom + self.top)
+    is_mixed = property(lambda self: self.whole > 0 and self.top > 0)
+
+
+def read_number(text):
+    whole, top, bottom = re.fullmatch(r"(?:(\d+)(?: |$))?(?:(\d+)/(\d+))?", text).groups()
+    return Number(int(whole or 0), int(top or 0), int(bottom or 1))
+
+
+def read_line(text):
+    """Returns (number,) or (number, sign, number)."""
+    parts = re.split(r" ([+−×÷]) ", text)
+    return tuple(part if part in OPERATIONS else read_number(part) for part in parts)
+
+
+def value(line):
+    return line[0].value if len(line) == 1 else OPERATIONS[line[1]](line[0].value, line[2].value)
+
+
+def unordered(question):
+    a, sign, b = question
+    return (min(a, b), sign, max(a, b)) if sign in "+×" else question
+
+
+def working_bottom(a, sign, b):
+    if sign in "+−":
+        return math.lcm(a.bottom, b.bottom)
+    return a.bottom * (b.bottom if sign == "×" else b.improper_top)
+
+
+def needs(a, sign, b):
+    answer, is_sum = value((a, sign, b)), sign in "+−"
+    bottom = working_bottom(a, sign, b)
+    unlike = is_sum and a.top and b.top and a.bottom != b.bottom
+    facts = {
+        "add": sign == "+",
+        "subtract": sign == "−",
+        "multiply": not is_sum,
+        "divide": sign == "÷",
+        "mixed": a.is_mixed or b.is_mixed,
+        "related": unlike and bottom in (a.bottom, b.bottom),
+        "unrelated": unlike and bottom not in (a.bottom, b.bottom),
+        "borrow": sign == "−" and a.part < b.part,
+        "carry": (sign == "+" and a.part + b.part >= 1) or (not is_sum and answer >= 1),
+        "improper": not is_sum and (a.whole or b.whole),
+        "simplify": answer.denominator not in (1, bottom),
+    }
+    return {skill for skill, is_needed in facts.items() if is_needed}
+
+
+def mistaken_answers(a, sign, b):
+    x, y, operation = a.value, b.value, OPERATIONS[sign]
+    for other, answers in {"+": [x + y], "−": [abs(x - y)], "×": [x * y], "÷": [x / y, y / x]}.items():
+        if other != sign:
+            yield from answers
+
+    bottom = working_bottom(a, sign, b)
+    wholes = operation(a.whole, b.whole) if sign in "+−" else 0
+    top = (operation(x, y) - wholes) * bottom
+    if sign != "−" and top >= max(bottom, 10):
+        yield wholes + top // 10 + top % 10 / bottom
+
+    if sign in "×÷":
+        if a.is_mixed or b.is_mixed:
+            yield operation(a.part or x, b.part or y)
+            yield operation(Fraction(a.whole + a.top, a.bottom), Fraction(b.whole + b.top, b.bottom))
+        if a.bottom == b.bottom:
+            yield operation(Fraction(a.improper_top), b.improper_top) / a.bottom
+        if sign == "×" and a.is_mixed and b.is_mixed:
+            yield a.whole * b.whole + a.part * b.part
+        if sign == "÷":
+            yield y / x
+        return
+
+    parts = []  # what the fractions come to, beside the wholes
+    if a.top and b.top:
+        tops = operation(a.top, b.top)
+        bottoms = [a.bottom * b.bottom, abs(operation(a.bottom, b.bottom))]
+        if a.bottom != b.bottom:
+            bottoms += [bottom, max(a.bottom, b.bottom)]
+            parts.append(Fraction(operation(a.top + bottom - a.bottom, b.top + bottom - b.bottom), bottom))
+        parts += [Fraction(tops, under) for under in bottoms if under]
+    yield from (wholes + turned for part in parts for turned in (part, abs(part)))
+    if a.whole or b.whole:
+        yield abs(operation(a.part, b.part))
+    if sign == "−" and a.part < b.part:
+        gap = b.part - a.part
+        ten = Fraction(10, bottom) - gap
+        yield from (wholes + gap, wholes - 1 + gap, wholes + 1 - gap, wholes - 1 + ten, wholes - 1 + abs(ten))
+
+
+def is_candidate(a, sign, b):
+    is_lowest = all(number.part.denominator == number.bottom for number in (a, b))
+    return (
+        (a.top or b.top)
+        and value((a, sign, b)) > 0
+        and (is_lowest or (sign in "+−" and a.bottom == b.bottom))
+        and not (sign == "+" and not (a.top and b.top) and not (a.whole and b.whole))
+        and (sign in "+−" or max(a.improper_top, b.improper_top) <= 12)
+    )
+
+
+def fair_questions(denominators, max_whole):
+    """Maps each question with no awkward denominator and no lucky mistake to the skills it needs."""
+    wholes = range(max_whole + 1)
+    numbers = [Number(whole, 0, 1) for whole in wholes[1:]]
+    numbers += [Number(whole, top, bottom) for whole in wholes for bottom in denominators for top in range(1, bottom)]
+    fair = {}
+    for question in itertools.product(numbers, OPERATIONS, numbers):
+        _, sign, b = question
+        bottoms = {working_bottom(*question), value(question).denominator, b.improper_top if sign == "÷" else 1}
+        if bottoms <= {1, *denominators} and is_candidate(*question):
+            if value(question) not in mistaken_answers(*question):
+                fair[unordered(question)] = needs(*question)
+    return fair
+
+
+def read_worksheet(page):
+    lines, questions = page.split("\n"), []
+    for at, line in enumerate(lines):
+        for cell in re.finditer(r"\d+\) +(.*?) +=", line):
+            def unstack(bar):
+                start, end = (cell.start(1) + offset for offset in bar.span())
+                return f"{lines[at - 1][start:end].strip()}/{lines[at + 1][start:end].strip()}"
+            questions.append(read_line(" ".join(re.sub("─+", unstack, cell[1]).split())))
+    return questions
+
+
+def read_key(page):
+    """Checks each worked answer, and returns the questions."""
+    questions = []
+    for block in page.strip().split("\n\n")[1:]:
+        question, *lines = [read_line(text) for text in re.findall(r"[)=] +(.*?)(?:  |$)", block, re.M)]
+        assert all(value(line) == value(question) for line in lines), block
+        (answer,) = lines[-1]
+        assert answer.part < 1 and answer.part.denominator == answer.bottom, block
+        questions.append(question)
+    return questions
+
+
+def printed_sheets(options):
+    run = subprocess.run([os.environ["PROGRAM"], "make", *options.split()], capture_output=True, encoding="utf-8")
+    if run.returncode == 1 and run.stdout == "" and "nothing was printed" in run.stderr:
+        return []
+    assert run.returncode == 0, (options, run.stderr)
+    pages = run.stdout.split("\f")
+    sheets = [[*map(unordered, read_worksheet(page))] for page in pages[: len(pages) // 2]]
+    assert [*map(read_worksheet, pages[: len(sheets)])] == [*map(read_key, pages[len(sheets) :])], options
+    return sheets
+
+
+def check_lesson(fair, skills, focus, options):
+    expected = {
+        question
+        for question, needed in fair.items()
+        if focus in needed and needed <= set(skills) and (focus != "multiply" or question[1] == "×")
+    }
+    options += f" --skills {','.join(skills)} --focus {focus}"
+
+    # One endless sheet has each qualifying question once, and nothing else.
+    everything = sum(printed_sheets(f"{options} --sheets 1 --questions 1000000"), [])
+    assert sorted(everything) == sorted(expected), (options, list(set(everything) ^ expected)[:5])
+
+    sheets = printed_sheets(options)
+    dealt = sum(sheets, [])
+    assert len(set(dealt)) == len(dealt) and set(dealt) <= expected, options
+    if len(expected) >= 100:
+        assert [len(sheet) for sheet in sheets] == [20, 20, 20], options
+
+
+def main():
+    rng = random.Random(1)
+    for denominators, max_whole in [([2, 3, 4, 5, 6, 8, 10, 12], 4), ([2, 3, 5, 7, 9, 14, 15], 2), ([3, 4], 9)]:
+        fair = fair_questions(denominators, max_whole)
+        options = f"--denominators {','.join(map(str, denominators))} --max-whole {max_whole} --seed 1"
+        for focus in SKILLS:
+            check_lesson(fair, SKILLS, focus, options)
+            for _ in range(3):
+                check_lesson(fair, [skill for skill in SKILLS if skill == focus or rng.random() < 0.6], focus, options)
+
+
+main()
