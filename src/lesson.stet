@@ -1,7 +1,7 @@
 // What the teacher chose, and which questions qualify for it.
 import ./mistakes
 import ./numbers { Line, Number }
-import ./skills { Skill }
+import ./skills { Skill, calls_for }
 import ./working { Working }
 
 // Every candidate is tried, so these limits bound the search. Primary fractions end at hundredths.
@@ -60,4 +60,30 @@ spec fn Lesson.has_denominators_of(self, line: Line) -> Bool {
   every number in line.numbers() {
     if number.top > 0 and number.bottom > 1 { @denominators.has(number.bottom) }
   }
+}
+
+// What a teacher would least want to find on a sheet, in terms of the question's own numbers.
+pub proof fn no_child_is_ambushed(lesson: Lesson, working: Working) {
+  require lesson.qualifies(working)
+
+  spec left = working.question.left
+  spec right = working.question.right
+
+  // A class that can't borrow never has to take a larger fraction from a smaller one.
+  claim if working.question.operation == :subtract and not lesson.skills.has(:borrow) {
+    left.top * right.bottom >= right.top * left.bottom
+  }
+
+  // A class that can't rename never adds or subtracts unlike fractions.
+  claim if working.question.operation is :add | :subtract and left.top > 0 and right.top > 0 {
+    left.bottom == right.bottom or lesson.skills.has(:related) or lesson.skills.has(:unrelated)
+  }
+
+  // A class that can't simplify never sees a line that does.
+  claim if not lesson.skills.has(:simplify) { working.steps.all(step => step.skill != :simplify) }
+
+  prove calls_for(working.question, :borrow) == working.needs(:borrow)
+  prove calls_for(working.question, :related) == working.needs(:related)
+  prove calls_for(working.question, :unrelated) == working.needs(:unrelated)
+  prove if working.needs(:simplify) { lesson.skills.has(:simplify) }
 }

@@ -23,6 +23,8 @@ fn main() -> u8 {
 }
 
 fn make(options: Make) -> u8 {
+  claim before print(_) { Checked.of returned _ }
+
   seed = options.seed else (1 + Random.below(99_999))
   pack = Pack.make(options.lesson(), options.sheets, options.questions, seed) catch e {
     return report(1, "nothing was printed. {shortage(e.qualifying, options.sheets)}")
