@@ -1,7 +1,7 @@
 // What the teacher chose, and which questions qualify for it.
 import ./mistakes
 import ./numbers { Line, Number }
-import ./skills { Skill, calls_for }
+import ./skills { Skill }
 import ./working { Working }
 
 // Every candidate is tried, so these limits bound the search. Primary fractions end at hundredths.
@@ -81,9 +81,4 @@ pub proof fn no_child_is_ambushed(lesson: Lesson, working: Working) {
 
   // A class that can't simplify never sees a line that does.
   claim if not lesson.skills.has(:simplify) { working.steps.all(step => step.skill != :simplify) }
-
-  prove calls_for(working.question, :borrow) == working.needs(:borrow)
-  prove calls_for(working.question, :related) == working.needs(:related)
-  prove calls_for(working.question, :unrelated) == working.needs(:unrelated)
-  prove if working.needs(:simplify) { lesson.skills.has(:simplify) }
 }

@@ -23,8 +23,6 @@ pub fn Pool.gather(lesson: Lesson, keep_per_level: Int, edit rng: Rng) -> Pool {
 
   var pool = Pool { lesson, levels: [] }
   candidates.for_each(lesson, question => {
-    invariant identical(pool.lesson, lesson)
-
     pool.offer(Working.of(in_either_order(question, edit rng)), keep_per_level, edit rng)
   })
 

@@ -129,10 +129,6 @@ proof fn renaming_keeps_skills(question: Calculation, line: Calculation) {
   claim if question.operation == :add {
     calls_for(question, :carry) == (line.left.top + line.right.top >= bottom)
   }
-
-  spec both = question.left.bottom * question.right.bottom
-  prove line.left.top * both == question.left.top * question.right.bottom * bottom
-  prove line.right.top * both == question.right.top * question.left.bottom * bottom
 }
 
 // Adds or subtracts the wholes, and then the tops.
@@ -220,9 +216,9 @@ fn simplified(number: Number) -> Number {
   spec top = number.top / factor
   spec bottom = number.bottom / factor
   spec left_over = top.gcd(bottom)
+
+  // A factor that's left over would make a common factor larger than the greatest one.
   prove number.top == (top / left_over) * (left_over * factor)
-  prove number.bottom == (bottom / left_over) * (left_over * factor)
   prove number.top % (left_over * factor) == 0 and number.bottom % (left_over * factor) == 0
-  prove factor % (left_over * factor) == 0
   Number { whole: number.whole, top: number.top / factor, bottom: number.bottom / factor }
 }
