@@ -12,3 +12,17 @@
 4. No question appears twice. If too few qualify, the sheets are shorter, and I'm told.
 5. The worksheets match in difficulty, question for question, and each runs from easy to hard.
 6. Nothing is printed unless Python's fractions module agrees with the values.
+
+## Other rules
+- A question has two numbers above zero, at least one fraction, and an answer above zero. Its fractions are proper.
+- A question's fractions are in lowest terms, unless it's a sum or a difference with one denominator, as in 4/8 − 1/8.
+- A whole number plus a plain fraction, such as 3 + 1/2, isn't set, since it takes no work.
+- In a product or a quotient, each number's top is at most 12 once it's improper, to stay within the times tables.
+- The working goes in this order: rename to the lowest common denominator or write as fractions, borrow or flip, calculate, take out the wholes, simplify. Nothing is canceled before multiplying.
+- Every answer is finished. So without `simplify` or `carry`, a question that would need it is left out, and isn't left half done.
+- `mixed` is needed only for a mixed number in the question, so 5 − 2/3 takes just `subtract` and `borrow`.
+- Dividing needs `multiply` too, but `--focus multiply` sets no divisions.
+- A mistake counts only where the question gives a chance to make it. It's one slip, with the rest done right. If it leaves a top that's too large to take away, both borrowing and taking the smaller from the larger are tried.
+- A sum or a product that's turned around is a repeat. Questions that only have the same value or answer aren't.
+- Difficulty is a score for each skill that's needed, plus one for the size of the denominator or the product. A sheet draws as evenly as it can on all the scores.
+- A place on the sheets is filled only if every sheet can have a different question of that score. So a few qualifying questions may go unused, even when the sheets are short.
