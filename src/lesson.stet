@@ -81,4 +81,14 @@ pub proof fn no_child_is_ambushed(lesson: Lesson, working: Working) {
 
   // A class that can't simplify never sees a line that does.
   claim if not lesson.skills.has(:simplify) { working.steps.all(step => step.skill != :simplify) }
+
+  // Nor does it meet an answer whose denominator has shrunk, whatever the steps are called.
+  claim if not lesson.skills.has(:simplify) and working.answer.top > 0 {
+    match working.question.operation {
+      :add | :subtract =>
+        working.answer.bottom % left.bottom == 0 and working.answer.bottom % right.bottom == 0
+      :multiply => working.answer.bottom == left.bottom * right.bottom
+      :divide => working.answer.bottom == left.bottom * (right.whole * right.bottom + right.top)
+    }
+  }
 }

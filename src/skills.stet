@@ -16,16 +16,15 @@ pub table Skill | effort: Int | description: Str {
   simplify      | 2           | "put an answer in lowest terms: 6/8 = 3/4"
 }
 
-// What a question's own numbers show that it takes, with no steps traced. It's none for
-// simplifying, which depends on the denominator that the child works in.
-pub spec fn calls_for(question: Calculation, skill: Skill) -> Bool? {
+// What a question's own numbers show that it takes, with no steps traced.
+pub spec fn calls_for(question: Calculation, skill: Skill) -> Bool {
   Calculation { left, operation, right } = question
   scales = operation is :multiply | :divide
   unlike = not scales and left.top > 0 and right.top > 0 and left.bottom != right.bottom
   one_divides = left.bottom % right.bottom == 0 or right.bottom % left.bottom == 0
   left_part = left.top * right.bottom
   right_part = right.top * left.bottom
-  value = values.of_calculation(question)
+  value = values.unsimplified(question)
   match skill {
     :add => operation == :add
     :subtract => operation == :subtract
@@ -38,6 +37,6 @@ pub spec fn calls_for(question: Calculation, skill: Skill) -> Bool? {
     :carry if scales => value.top >= value.bottom
     :carry => operation == :add and left_part + right_part >= left.bottom * right.bottom
     :improper => scales and (left.whole > 0 or right.whole > 0)
-    :simplify => none
+    :simplify => 1 < values.lowest_bottom(value) < value.bottom
   }
 }

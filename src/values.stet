@@ -1,4 +1,5 @@
 // What a written number or line is worth, for claims. The program's own arithmetic uses none of it.
+import ./factors { greatest_common_factor, lowest_common_multiple }
 import ./numbers { Calculation, Line, Number }
 
 pub spec data Value { top: Int, bottom: Int }
@@ -23,6 +24,22 @@ pub spec fn of_line(line: Line) -> Value {
     :calculation(calculation) => of_calculation(calculation)
     :number(number) => of_number(number)
   }
+}
+
+// The answer as one fraction, over the denominator that a child works in.
+pub spec fn unsimplified(question: Calculation) -> Value {
+  if question.operation is :multiply | :divide { return of_calculation(question) }
+
+  (a, b) = (of_number(question.left), of_number(question.right))
+  bottom = lowest_common_multiple(a.bottom, b.bottom)
+  (first, second) = (a.top * (bottom / a.bottom), b.top * (bottom / b.bottom))
+  Value { top: if question.operation == :add { first + second } else { first - second }, bottom }
+}
+
+// The denominator in lowest terms, which is 1 for a whole number.
+pub spec fn lowest_bottom(value: Value) -> Int {
+  if value.top < 0 or value.bottom < 1 { return 1 }
+  value.bottom / greatest_common_factor(value.top % value.bottom, value.bottom)
 }
 
 // A division by zero equals nothing.

@@ -1,7 +1,8 @@
 // Traces the steps that a child takes to answer a question.
+import ./factors
 import ./numbers { Bottom, Calculation, Line, Number, Question }
 import ./skills { Skill, calls_for }
-import ./values { equal, of_calculation, of_line, of_number }
+import ./values { equal, lowest_bottom, of_calculation, of_line, of_number, unsimplified }
 
 pub data Step { skill: Skill, line: Line }
 
@@ -21,20 +22,45 @@ pub type Working {
 
   // No skill is overlooked, and none is counted that the question doesn't take.
   claim every skill: Skill {
-    if skill is not :mixed | :simplify {
+    if skill != :mixed {
       calls_for(@question, skill) == @steps.any(step => step.skill == skill)
     }
   }
 
+  // A denominator changes only as its step's label says, so only `simplify` reduces a fraction.
+  claim every step in @steps { fits_label(step, @question) }
+
 spec fn all_equal(steps: [Step], question: Calculation) -> Bool {
   every step in steps { equal(of_line(step.line), of_calculation(question)) }
+}
+
+pub spec fn fits_label(step: Step, question: Calculation) -> Bool {
+  answer = unsimplified(question)
+  (first, second) = (of_number(question.left), of_number(question.right))
+  match step.skill {
+    :related | :unrelated | :borrow => step.line is :calculation(line)
+      and line.left.bottom == answer.bottom
+      and line.right.bottom == answer.bottom
+    :improper => step.line is :calculation(line)
+      and of_number(line.left) == first
+      and of_number(line.right) == second
+    :divide => step.line is :calculation(line)
+      and of_number(line.left) == first
+      and line.right.top == second.bottom
+      and line.right.bottom == second.top
+    :add | :subtract | :carry => step.line is :number(number) and of_number(number) == answer
+    :multiply => step.line is :number(number) and of_number(number) == answer and number.whole == 0
+    :simplify =>
+      step.line is :number(number) and number.top > 0 and number.bottom == lowest_bottom(answer)
+    :mixed => false
+  }
 }
 
 // The steps before any carrying or simplifying have just the skills that the question takes.
 spec fn has_operation_skills(steps: [Step], question: Calculation) -> Bool {
   every skill: Skill {
     steps.any(step => step.skill == skill)
-      == (skill is not :mixed | :carry | :simplify and calls_for(question, skill) == true)
+      == (skill is not :mixed | :carry | :simplify and calls_for(question, skill))
   }
 }
 
@@ -51,6 +77,7 @@ pub fn Working.of(question: Question) -> Working {
     steps.push(Step { skill: :carry, line: :number(answer) })
   }
 
+  proof gcd_shows_simplifying(answer)
   if answer.has_fraction() and answer.top.gcd(answer.bottom) > 1 {
     proof values.equal_is_transitive(
       of_number(simplified(answer)),
@@ -65,7 +92,7 @@ pub fn Working.of(question: Question) -> Working {
 }
 
 pub fn Working.needs(self, skill: Skill) -> Bool {
-  claim if calls_for(@question, skill) is some(is_needed) { result == is_needed }
+  claim result == calls_for(@question, skill)
 
   // Mixed numbers have no step of their own, since a child deals with them all the way through.
   if skill == :mixed {
@@ -82,6 +109,8 @@ fn add_or_subtract(question: Question) -> (List<Step>, Number) {
   claim result.0.last() is some(step) and step.line == :number(result.1)
   claim has_operation_skills(result.0, question)
   claim calls_for(question, :carry) == (result.1.top >= result.1.bottom)
+  claim every step in result.0 { fits_label(step, question) }
+  claim of_number(result.1) == unsimplified(question)
 
   var steps = List<Step>()
   bottom = common_bottom(question.left.bottom, question.right.bottom)
@@ -93,6 +122,10 @@ fn add_or_subtract(question: Question) -> (List<Step>, Number) {
 
   proof values.rewriting_keeps_value(question, line)
   proof renaming_keeps_skills(question, line)
+  spec (first, second) = (of_number(line.left).top, of_number(line.right).top)
+  prove unsimplified(question).bottom == bottom
+  prove unsimplified(question).top
+    == if line.operation == :add { first + second } else { first - second }
   if renaming_skill(question) is some(skill) {
     steps.push(Step { skill, line: :calculation(line) })
   }
@@ -103,6 +136,7 @@ fn add_or_subtract(question: Question) -> (List<Step>, Number) {
   }
 
   answer = combined(line)
+  prove of_number(answer) == unsimplified(question)
   proof values.equal_is_transitive(
     of_number(answer),
     of_calculation(line),
@@ -150,6 +184,8 @@ fn multiply_or_divide(question: Question) -> (List<Step>, Number) {
   claim result.0.last() is some(step) and step.line == :number(result.1)
   claim has_operation_skills(result.0, question)
   claim calls_for(question, :carry) == (result.1.top >= result.1.bottom)
+  claim every step in result.0 { fits_label(step, question) }
+  claim of_number(result.1) == unsimplified(question)
 
   var steps = List<Step>()
   left = improper(question.left)
@@ -185,11 +221,23 @@ fn renaming_skill(question: Question) -> Skill? {
 }
 
 // The lowest common denominator.
-pub fn common_bottom(a: Bottom, b: Bottom) -> Bottom { a / a.gcd(b) * b }
+pub fn common_bottom(a: Bottom, b: Bottom) -> Bottom {
+  claim result == factors.lowest_common_multiple(a, b)
+  claim result % a == 0 and result % b == 0
+  claim every n in 1..result { n % a != 0 or n % b != 0 }
+
+  proof factors.gcd_is_greatest_common_factor(a, b)
+  prove every n in 1..factors.lowest_common_multiple(a, b) { n % a != 0 or n % b != 0 } by {
+    if n % a == 0 and n % b == 0 { factors.no_common_multiple_is_lower(a, b, n) }
+  }
+
+  a / a.gcd(b) * b
+}
 
 fn renamed(number: Number, bottom: Bottom) -> Number {
   require bottom % number.bottom == 0
   claim equal(of_number(result), of_number(number))
+  claim of_number(result).top == of_number(number).top * (bottom / number.bottom)
 
   Number { whole: number.whole, top: number.top * (bottom / number.bottom), bottom }
 }
@@ -221,4 +269,15 @@ fn simplified(number: Number) -> Number {
   prove number.top == (top / left_over) * (left_over * factor)
   prove number.top % (left_over * factor) == 0 and number.bottom % (left_over * factor) == 0
   Number { whole: number.whole, top: number.top / factor, bottom: number.bottom / factor }
+}
+
+proof fn gcd_shows_simplifying(number: Number) {
+  require number.top < number.bottom
+
+  spec lowest = lowest_bottom(of_number(number))
+  claim lowest == number.bottom / number.top.gcd(number.bottom)
+  claim (1 < lowest < number.bottom) == (number.top > 0 and number.top.gcd(number.bottom) > 1)
+
+  factors.gcd_is_greatest_common_factor(number.top, number.bottom)
+  division_is_unique(of_number(number).top, number.bottom, number.whole, number.top)
 }
