@@ -42,5 +42,5 @@ test "Python agrees about any question" (left: Operand, operation: Operation, ri
   working = Working.of(asked)
   faults = Checker.find_faults([entry_for(working)])
   expect faults.all(fault => fault.starts_with("a mistake gets"))
-  expect faults.is_empty() != mistakes.is_lucky(asked, working.answer)
+  expect faults.is_empty() != mistakes.is_lucky(working)
 }

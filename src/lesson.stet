@@ -1,4 +1,5 @@
 // What the teacher chose, and which questions qualify for it.
+import ./luck
 import ./mistakes
 import ./numbers { Line, Number }
 import ./skills { Skill }
@@ -17,7 +18,7 @@ pub fn Lesson.admits(self, working: Working) -> Bool {
     and Skill.all.all(skill => @skills.has(skill) or not working.needs(skill))
     and @allows_line(:calculation(working.question))
     and working.steps.all(step => @allows_line(step.line))
-    and not mistakes.is_lucky(working.question, working.answer)
+    and not mistakes.is_lucky(working)
 }
 
 // A division ends by multiplying, but a teacher who emphasizes multiplying doesn't mean that.
@@ -40,7 +41,7 @@ fn Lesson.allows(self, number: Number) -> Bool {
 pub spec fn Lesson.qualifies(self, working: Working) -> Bool {
   @keeps_to_skills(working)
     and @keeps_to_denominators(working)
-    and not mistakes.is_lucky(working.question, working.answer)
+    and not luck.is_lucky(working.question)
 }
 
 spec fn Lesson.keeps_to_skills(self, working: Working) -> Bool {

@@ -1,7 +1,8 @@
 // The mistaken methods, and the answers that they give. Each is one slip, with the rest done right.
+import ./luck
 import ./numbers { Bottom, Calculation, Number, Operation, Question }
-import ./values { Value, equal, of_number }
-import ./working { common_bottom }
+import ./values { Value, of_number }
+import ./working { Working, common_bottom }
 
 pub table Mistake     | description: Str {
   bottoms_combined    | "adds or subtracts the bottoms too: 1/2 + 1/3 = 2/5"
@@ -25,8 +26,16 @@ pub table Mistake     | description: Str {
 // The value of a mistaken answer, which may be below zero.
 pub data Attempt { top: Int, bottom: Bottom }
 
+spec fn are(attempts: [Attempt], answers: [Value]) -> Bool {
+  attempts.size == answers.size and every at, attempt in attempts {
+    attempt.top == answers[at].top and attempt.bottom == answers[at].bottom
+  }
+}
+
 // Returns each answer that the mistake may lead to, or none if the question gives no chance of it.
 pub fn Mistake.attempts(self, question: Question) -> List<Attempt> {
+  claim are(result, luck.answers(self, question))
+
   if self == :wrong_operation { return with_other_operations(question) }
 
   match question.operation {
@@ -36,6 +45,9 @@ pub fn Mistake.attempts(self, question: Question) -> List<Attempt> {
 }
 
 fn Mistake.sum_attempts(self, question: Question) -> List<Attempt> {
+  require question.operation is :add | :subtract
+  claim are(result, luck.sum_answers(self, question))
+
   Calculation { left, operation, right } = question
   two_fractions = left.has_fraction() and right.has_fraction()
   unlike = two_fractions and left.bottom != right.bottom
@@ -90,6 +102,9 @@ fn finished(
 }
 
 fn Mistake.product_attempts(self, question: Question) -> List<Attempt> {
+  require question.operation is :multiply | :divide
+  claim are(result, luck.product_answers(self, question))
+
   Calculation { left, operation, right } = question
   has_mixed = left.is_mixed() or right.is_mixed()
   like = left.has_fraction() and right.has_fraction() and left.bottom == right.bottom
@@ -113,6 +128,8 @@ fn Mistake.product_attempts(self, question: Question) -> List<Attempt> {
 
 // A child may subtract or divide the numbers in either order.
 fn with_other_operations(question: Question) -> List<Attempt> {
+  claim are(result, luck.by_other_operations(question))
+
   (first, second) = (improper(question.left), improper(question.right))
   (first_top, second_top) = (first.top * second.bottom, second.top * first.bottom)
   bottom = first.bottom * second.bottom
@@ -154,18 +171,23 @@ fn mixed(whole: Int, top: Int, bottom: Bottom) -> Attempt {
   Attempt { top: whole * bottom + top, bottom }
 }
 
-// Whether a listed mistake leads to this answer, in lowest terms or not.
-pub fn is_lucky(question: Question, answer: Number) -> Bool {
-  claim result == any mistake: Mistake {
-    any attempt in mistake.attempts(question) {
-      equal(Value { top: attempt.top, bottom: attempt.bottom }, of_number(answer))
-    }
+// Whether a listed mistake leads to the question's answer, in lowest terms or not.
+pub fn is_lucky(working: Working) -> Bool {
+  claim result == luck.is_lucky(working.question)
+
+  prove every mistake: Mistake {
+    luck.gets_right(mistake, working.question)
+      == luck.leads_to(mistake, working.question, of_number(working.answer))
+  } by {
+    luck.any_form_is_right(mistake, working.question, of_number(working.answer))
   }
 
-  Mistake.all.any(mistake => mistake.gives(question, answer))
+  Mistake.all.any(mistake => mistake.gives(working.question, working.answer))
 }
 
 fn Mistake.gives(self, question: Question, answer: Number) -> Bool {
+  claim result == luck.leads_to(self, question, of_number(answer))
+
   @attempts(question)
     .any(attempt => attempt.top * answer.bottom == answer.improper_top() * attempt.bottom)
 }

@@ -1,5 +1,4 @@
 import ./examples { Operand, number, question }
-import ./working { Working }
 
 fn lucky_mistakes(text: Str) -> List<Mistake> {
   answer = Working.of(question(text)).answer
@@ -67,8 +66,10 @@ test "turning a sum or a product around doesn't change whether it's lucky" (
   multiplies: Bool,
 ) {
   operation: Operation = if multiplies { :multiply } else { :add }
-  answer =
-    Working.of(Calculation { left: first.number(), operation, right: second.number() }).answer
-  expect is_lucky(Calculation { left: first.number(), operation, right: second.number() }, answer)
-    == is_lucky(Calculation { left: second.number(), operation, right: first.number() }, answer)
+  expect is_lucky(Working.of(Calculation {
+    left: first.number(),
+    operation,
+    right: second.number(),
+  }))
+    == is_lucky(Working.of(Calculation { left: second.number(), operation, right: first.number() }))
 }
