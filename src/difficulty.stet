@@ -1,5 +1,7 @@
 // How hard a question is: the effort of its skills, and the size of the numbers in its fractions.
+import ./numbers { Calculation }
 import ./skills { Skill }
+import ./values
 import ./working { Working }
 
 pub fn of(working: Working) -> Int {
@@ -9,8 +11,15 @@ pub fn of(working: Working) -> Int {
 
 // The largest bottom in the working, or the top of a product if that's larger.
 fn largest_number(working: Working) -> Int {
+  claim result == largest_in(working.question)
+
   var largest = 0
-  for step in working.steps {
+  for at, step in working.steps {
+    invariant largest <= largest_in(working.question)
+    invariant every earlier in working.steps[..at] {
+      if earlier.skill is :add | :subtract | :multiply { largest == largest_in(working.question) }
+    }
+
     if step.line is :number(number) {
       largest = max(largest, number.bottom)
       if step.skill == :multiply { largest = max(largest, number.top) }
@@ -27,4 +36,21 @@ table size_effort(largest: Int) -> Int {
   11..=16 => 3
   17..=30 => 4
   else    => 5
+}
+
+spec fn largest_in(question: Calculation) -> Int {
+  answer = values.unsimplified(question)
+  if question.operation is :add | :subtract {
+    answer.bottom
+  } else {
+    max(answer.top, answer.bottom)
+  }
+}
+
+pub proof fn repeats_are_equally_hard(a: Working, b: Working) {
+  require a.question.repeats(b.question)
+  claim of(a) == of(b)
+
+  skills.repeats_take_the_same_skills(a.question, b.question)
+  if a.question != b.question { values.turning_keeps_answer(a.question) }
 }

@@ -21,6 +21,14 @@ pub proof fn gcd_is_greatest_common_factor(a: Int, b: Int) {
   claim a.gcd(b) == greatest_common_factor(a, b)
 }
 
+pub proof fn lowest_common_multiple_is_symmetric(a: Int, b: Int) {
+  require a >= 1, b >= 1
+  claim lowest_common_multiple(a, b) == lowest_common_multiple(b, a)
+
+  no_common_multiple_is_lower(a, b, lowest_common_multiple(b, a))
+  no_common_multiple_is_lower(b, a, lowest_common_multiple(a, b))
+}
+
 pub proof fn no_common_multiple_is_lower(a: Int, b: Int, n: Int) {
   require a >= 1, b >= 1, n >= 1, n % a == 0, n % b == 0
   claim n >= lowest_common_multiple(a, b)

@@ -1,8 +1,9 @@
 // What the teacher chose, and which questions qualify for it.
 import ./luck
 import ./mistakes
-import ./numbers { Line, Number }
+import ./numbers { Calculation, Line, Number }
 import ./skills { Skill }
+import ./values { lowest_bottom, of_number, unsimplified }
 import ./working { Working }
 
 // Every candidate is tried, so these limits bound the search. Primary fractions end at hundredths.
@@ -61,6 +62,74 @@ spec fn Lesson.has_denominators_of(self, line: Line) -> Bool {
   every number in line.numbers() {
     if number.top > 0 and number.bottom > 1 { @denominators.has(number.bottom) }
   }
+}
+
+// The denominators that a question's own numbers lead to, with no steps traced.
+spec fn Lesson.has_denominators_for(self, question: Calculation) -> Bool {
+  answer = unsimplified(question)
+  @has_denominator(question.left.bottom)
+    and @has_denominator(question.right.bottom)
+    and @has_denominator(answer.bottom)
+    and @has_denominator(lowest_bottom(answer))
+    and (question.operation != :divide or @has_denominator(of_number(question.right).top))
+}
+
+pub spec fn Lesson.has_denominator(self, bottom: Int) -> Bool {
+  bottom == 1 or any allowed in @denominators { allowed == bottom }
+}
+
+proof fn denominators_go_by_the_question(lesson: Lesson, working: Working) {
+  claim lesson.keeps_to_denominators(working) == lesson.has_denominators_for(working.question)
+
+  spec question = working.question
+  prove if lesson.has_denominators_for(question) {
+    every step in working.steps { lesson.has_denominators_of(step.line) }
+  }
+
+  if lesson.keeps_to_denominators(working) {
+    prove lesson.has_denominator(question.left.bottom)
+      and lesson.has_denominator(question.right.bottom)
+    prove of_number(question.left).top > 0 and of_number(question.right).top > 0
+    prove every step in working.steps {
+      if step.skill is :related | :unrelated | :multiply {
+        lesson.has_denominator(unsimplified(question).bottom)
+      }
+    }
+
+    prove every step in working.steps {
+      if step.skill == :simplify {
+        lesson.has_denominator(lowest_bottom(unsimplified(question)))
+      }
+    }
+
+    prove every step in working.steps {
+      if step.skill == :divide { lesson.has_denominator(of_number(question.right).top) }
+    }
+
+    prove working.needs(:related)
+      or working.needs(:unrelated)
+      or working.needs(:multiply)
+      or unsimplified(question).bottom == question.left.bottom
+      or unsimplified(question).bottom == question.right.bottom
+    prove lesson.has_denominator(unsimplified(question).bottom)
+    prove working.needs(:simplify)
+      or lowest_bottom(unsimplified(question)) == 1
+      or lowest_bottom(unsimplified(question)) == unsimplified(question).bottom
+    prove lesson.has_denominator(lowest_bottom(unsimplified(question)))
+    prove working.needs(:divide) or question.operation != :divide
+  }
+}
+
+// So it's enough to try a sum or a product in one of its orders.
+pub proof fn repeats_qualify_together(lesson: Lesson, a: Working, b: Working) {
+  require a.question.repeats(b.question)
+  claim lesson.qualifies(a) == lesson.qualifies(b)
+
+  skills.repeats_take_the_same_skills(a.question, b.question)
+  luck.repeats_are_equally_lucky(a.question, b.question)
+  denominators_go_by_the_question(lesson, a)
+  denominators_go_by_the_question(lesson, b)
+  if a.question != b.question { values.turning_keeps_answer(a.question) }
 }
 
 // What a teacher would least want to find on a sheet, in terms of the question's own numbers.

@@ -194,6 +194,37 @@ spec fn times_or_over(a: Value, operation: Operation, b: Value) -> Value {
   Value { top: a.top * factor.top, bottom: a.bottom * factor.bottom }
 }
 
+pub proof fn repeats_are_equally_lucky(a: Calculation, b: Calculation) {
+  require a.repeats(b)
+  claim is_lucky(a) == is_lucky(b)
+
+  if a != b {
+    values.turning_keeps_answer(a)
+    prove every mistake: Mistake { gets_right(mistake, a) == gets_right(mistake, b) } by {
+      turning_keeps_luck(mistake, a)
+    }
+  }
+}
+
+proof fn turning_keeps_luck(mistake: Mistake, question: Calculation) {
+  require question.operation is :add | :multiply
+  claim gets_right(mistake, question) == gets_right(mistake, question.turned())
+
+  spec turned = question.turned()
+  values.turning_keeps_answer(question)
+  if mistake == :wrong_operation {
+    // The two quotients change places.
+    spec (before, after) = (by_other_operations(question), by_other_operations(turned))
+    prove before.size == 4 and after == [before[0], before[1], before[3], before[2]]
+  } else if question.operation == :add {
+    prove sum_answers(mistake, question) == sum_answers(mistake, turned) by { cases mistake }
+  } else {
+    prove product_answers(mistake, question) == product_answers(mistake, turned) by {
+      cases mistake
+    }
+  }
+}
+
 // Questions that a teacher knows would let a child off, told without the methods above.
 pub proof fn known_flukes_are_caught(question: Question) {
   spec (left, operation, right) = (question.left, question.operation, question.right)

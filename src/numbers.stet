@@ -36,6 +36,15 @@ pub Calculation is Shown {
   fn text(self) -> Text { "{@left} {@operation.sign} {@right}" }
 }
 
+// A sum or a product that's only turned around is the same question.
+pub spec fn Calculation.repeats(self, other: Calculation) -> Bool {
+  self == other or (@operation is :add | :multiply and @turned() == other)
+}
+
+pub spec fn Calculation.turned(self) -> Calculation {
+  Calculation { left: @right, operation: @operation, right: @left }
+}
+
 // What can be set: the numbers are above zero with proper fractions, and so is the answer.
 pub type Question = Calculation where is_question(it)
 

@@ -40,3 +40,10 @@ pub spec fn calls_for(question: Calculation, skill: Skill) -> Bool {
     :simplify => 1 < values.lowest_bottom(value) < value.bottom
   }
 }
+
+pub proof fn repeats_take_the_same_skills(a: Calculation, b: Calculation) {
+  require a.repeats(b)
+  claim every skill: Skill { calls_for(a, skill) == calls_for(b, skill) }
+
+  if a != b { values.turning_keeps_answer(a) }
+}

@@ -38,6 +38,8 @@ pub spec fn unsimplified(question: Calculation) -> Value {
 
 // The denominator in lowest terms, which is 1 for a whole number.
 pub spec fn lowest_bottom(value: Value) -> Int {
+  claim 1 <= result <= max(value.bottom, 1)
+
   if value.top < 0 or value.bottom < 1 { return 1 }
   value.bottom / greatest_common_factor(value.top % value.bottom, value.bottom)
 }
@@ -59,4 +61,12 @@ pub proof fn rewriting_keeps_value(before: Calculation, after: Calculation) {
   require equal(of_number(after.left), of_number(before.left))
   require equal(of_number(after.right), of_number(before.right))
   claim equal(of_calculation(after), of_calculation(before))
+}
+
+pub proof fn turning_keeps_answer(question: Calculation) {
+  require question.operation is :add | :multiply
+  claim of_calculation(question.turned()) == of_calculation(question)
+  claim unsimplified(question.turned()) == unsimplified(question)
+
+  factors.lowest_common_multiple_is_symmetric(question.left.bottom, question.right.bottom)
 }

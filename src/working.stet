@@ -39,6 +39,7 @@ pub spec fn fits_label(step: Step, question: Calculation) -> Bool {
   (first, second) = (of_number(question.left), of_number(question.right))
   match step.skill {
     :related | :unrelated | :borrow => step.line is :calculation(line)
+      and line.left.top > 0
       and line.left.bottom == answer.bottom
       and line.right.bottom == answer.bottom
     :improper => step.line is :calculation(line)
