@@ -2,28 +2,134 @@
 import ./lesson { Lesson }
 import ./numbers { Calculation, Number, Operation, Question }
 import ./skills { Skill }
+import ./values { of_number }
 import ./working { common_bottom }
 
 // Larger tops would take long multiplication, which no listed skill covers.
 const largest_times_table = 12
 
-// A sum or a product comes in only one of its two orders, since the other would be a repeat.
-pub fn for_each(lesson: Lesson, visit: fn(Question)) {
-  denominators = lesson.denominators.keys().sorted()
-  largest = denominators.last() else return
-  parts = fraction_parts(denominators)
-  for operation in Operation.all {
-    if not lesson.skills.has(skill_of(operation)) { continue }
+// The rules for any question that's set, whatever skills it takes.
+pub spec fn is_candidate(question: Calculation, max_whole: Int) -> Bool {
+  Calculation { left, operation, right } = question
+  is_like = operation is :add | :subtract and left.bottom == right.bottom
+  is_lowest = left.top.gcd(left.bottom) == 1 and right.top.gcd(right.bottom) == 1
+  is_own_answer = (left.top == 0 and right.whole == 0) or (right.top == 0 and left.whole == 0)
+  is_in_tables = of_number(left).top <= 12 and of_number(right).top <= 12
+  left.whole <= max_whole
+    and right.whole <= max_whole
+    and (left.top > 0 or right.top > 0)
+    and (is_lowest or is_like)
+    and not (operation == :add and is_own_answer)
+    and (operation is :add | :subtract or is_in_tables)
+}
 
-    for left in parts {
-      for right in parts {
-        pair = Calculation { left, operation, right }
-        if is_written_naturally(pair) and least_bottom(pair) <= largest {
-          for_each_with_wholes(pair, lesson.max_whole, visit)
-        }
-      }
+// A sum or a product comes in only one of its two orders, since the other would be a repeat.
+pub fn is_in_order(question: Calculation) -> Bool {
+  Calculation { left, operation, right } = question
+  operation is :subtract | :divide
+    or (left.bottom, left.top, left.whole) <= (right.bottom, right.top, right.whole)
+}
+
+// Whether the search has to find this question.
+pub spec fn is_wanted(question: Calculation, lesson: Lesson) -> Bool {
+  is_candidate(question, lesson.max_whole)
+    and is_in_order(question)
+    and lesson.skills.has(skill_of(question.operation))
+    and lesson.has_denominators_for(question)
+}
+
+// The operation and the first fraction. Questions are listed for one opening at a time, since
+// there may be too many to hold them all.
+pub data Opening { operation: Operation, fraction: Number } where fraction.whole == 0
+
+pub spec fn opening_of(question: Calculation) -> Opening {
+  Opening { operation: question.operation, fraction: without_wholes(question).left }
+}
+
+spec fn without_wholes(question: Calculation) -> Calculation {
+  Calculation { left, operation, right } = question
+  Calculation { left: Number { ..left, whole: 0 }, operation, right: Number { ..right, whole: 0 } }
+}
+
+pub fn openings(lesson: Lesson) -> List<Opening> {
+  claim result.all_distinct(opening => opening)
+  claim every question: Question {
+    if is_wanted(question, lesson) { result.has(opening_of(question)) }
+  }
+
+  parts = fraction_parts(lesson)
+  var found = List<Opening>()
+  for done, operation in Operation.all {
+    invariant found.all_distinct(opening => opening)
+    invariant every opening: Opening {
+      found.has(opening)
+        == (Int(opening.operation) < done
+          and lesson.skills.has(skill_of(opening.operation))
+          and parts.has(opening.fraction))
+    }
+
+    if lesson.skills.has(skill_of(operation)) {
+      found.append(parts.map(fraction => Opening { operation, fraction }))
     }
   }
+
+  found
+}
+
+pub fn starting_with(opening: Opening, lesson: Lesson) -> List<Question> {
+  claim result.all_distinct(question => question)
+  claim every question in result {
+    is_candidate(question, lesson.max_whole)
+      and is_in_order(question)
+      and opening_of(question) == opening
+  }
+
+  claim every question: Question {
+    if is_wanted(question, lesson) and opening_of(question) == opening { result.has(question) }
+  }
+
+  parts = fraction_parts(lesson)
+  largest = lesson.denominators.keys().max() else 1
+  var questions = List<Question>()
+  for done, right in parts {
+    invariant questions.all_distinct(question => question)
+    invariant every question in questions {
+      is_candidate(question, lesson.max_whole)
+        and is_in_order(question)
+        and opening_of(question) == opening
+        and parts[..done].has(without_wholes(question).right)
+    }
+
+    invariant every question: Question {
+      if is_wanted(question, lesson)
+          and opening_of(question) == opening
+          and parts[..done].has(without_wholes(question).right) {
+        questions.has(question)
+      }
+    }
+
+    pair = Calculation { left: opening.fraction, operation: opening.operation, right }
+    prove every question: Question {
+      if is_wanted(question, lesson) and without_wholes(question) == pair {
+        least_bottom(pair) <= largest and is_written_naturally(pair)
+      }
+    } by {
+      nothing_wanted_is_skipped(question, lesson, largest)
+    }
+
+    if least_bottom(pair) <= largest and is_written_naturally(pair) {
+      questions.append(with_wholes(pair, lesson.max_whole))
+    }
+  }
+
+  questions
+}
+
+proof fn nothing_wanted_is_skipped(question: Question, lesson: Lesson, largest: Int) {
+  require is_wanted(question, lesson), largest >= 1
+  require every bottom in lesson.denominators { bottom <= largest }
+  claim least_bottom(without_wholes(question)) <= largest
+  claim is_written_naturally(without_wholes(question))
 }
 
 table skill_of(operation: Operation) -> Skill {
@@ -34,13 +140,36 @@ table skill_of(operation: Operation) -> Skill {
 }
 
 // Every proper fraction, and also no fraction at all, for a whole number.
-fn fraction_parts(denominators: [Int]) -> List<Number> {
+fn fraction_parts(lesson: Lesson) -> List<Number> {
+  claim result.all_distinct(part => part)
+  claim every part: Number {
+    result.has(part) == is_part(part, lesson.denominators.keys())
+  }
+
+  denominators = lesson.denominators.keys().sorted()
   var parts: List<Number> = [Number {}]
-  for bottom in denominators {
-    for top in 1..bottom { parts.push(Number { top, bottom }) }
+  for done, bottom in denominators {
+    invariant parts.all_distinct(part => part)
+    invariant every part: Number { parts.has(part) == is_part(part, denominators[..done]) }
+
+    for top in 1..bottom {
+      invariant parts.all_distinct(part => part)
+      invariant every part: Number {
+        parts.has(part)
+          == (is_part(part, denominators[..done])
+            or (part.whole == 0 and part.bottom == bottom and 1 <= part.top < top))
+      }
+
+      parts.push(Number { top, bottom })
+    }
   }
 
   parts
+}
+
+spec fn is_part(part: Number, denominators: [Int]) -> Bool {
+  part == Number {}
+    or (part.whole == 0 and 0 < part.top < part.bottom and denominators.has(part.bottom))
 }
 
 // There's a fraction, and it's in lowest terms unless that would hide a common denominator.
@@ -60,9 +189,29 @@ fn least_bottom(pair: Calculation) -> Int {
   }
 }
 
-fn for_each_with_wholes(pair: Calculation, max_whole: Size, visit: fn(Question)) {
-  for left_whole in 0..=max_whole {
-    for right_whole in 0..=max_whole {
+fn with_wholes(pair: Calculation, max_whole: Size) -> List<Question> {
+  proved require without_wholes(pair) == pair, is_written_naturally(pair)
+  claim result.all_distinct(question => question)
+  claim every question: Question {
+    result.has(question) == is_built_on(pair, question, max_whole)
+  }
+
+  var questions = List<Question>()
+  for left_whole in 0..max_whole + 1 {
+    invariant questions.all_distinct(question => question)
+    invariant every question: Question {
+      questions.has(question)
+        == (is_built_on(pair, question, max_whole) and question.left.whole < left_whole)
+    }
+
+    for right_whole in 0..max_whole + 1 {
+      invariant questions.all_distinct(question => question)
+      invariant every question: Question {
+        questions.has(question)
+          == (is_built_on(pair, question, max_whole)
+            and (question.left.whole, question.right.whole) < (left_whole, right_whole))
+      }
+
       calculation = Calculation {
         left: Number { ..pair.left, whole: left_whole },
         operation: pair.operation,
@@ -70,21 +219,25 @@ fn for_each_with_wholes(pair: Calculation, max_whole: Size, visit: fn(Question))
       }
 
       if Question.of(calculation) is some(question) and is_worth_setting(question) {
-        visit(question)
+        questions.push(question)
       }
     }
   }
+
+  questions
+}
+
+spec fn is_built_on(pair: Calculation, question: Calculation, max_whole: Int) -> Bool {
+  without_wholes(question) == pair and is_candidate(question, max_whole) and is_in_order(question)
 }
 
 fn is_worth_setting(question: Question) -> Bool {
   Calculation { left, operation, right } = question
-  is_in_order = (left.bottom, left.top, left.whole) <= (right.bottom, right.top, right.whole)
   is_in_tables = max(left.improper_top(), right.improper_top()) <= largest_times_table
-  match operation {
+  is_in_order(question) and match operation {
     // 3 + 1/2 is already its own answer.
-    :add => is_in_order and (left.has_fraction() or right.has_whole())
+    :add => left.has_fraction() or right.has_whole()
     :subtract => true
-    :multiply => is_in_order and is_in_tables
-    :divide => is_in_tables
+    :multiply | :divide => is_in_tables
   }
 }

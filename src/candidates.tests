@@ -1,9 +1,7 @@
 import ./examples { lesson_of }
 
 fn listed(lesson: Lesson) -> List<Text> {
-  var texts = List<Text>()
-  for_each(lesson, question => texts.push("{question}"))
-  texts
+  openings(lesson).flat_map(opening => starting_with(opening, lesson)).map(question => "{question}")
 }
 
 test "every difference of thirds is a candidate" {

@@ -65,7 +65,7 @@ spec fn Lesson.has_denominators_of(self, line: Line) -> Bool {
 }
 
 // The denominators that a question's own numbers lead to, with no steps traced.
-spec fn Lesson.has_denominators_for(self, question: Calculation) -> Bool {
+pub spec fn Lesson.has_denominators_for(self, question: Calculation) -> Bool {
   answer = unsimplified(question)
   @has_denominator(question.left.bottom)
     and @has_denominator(question.right.bottom)

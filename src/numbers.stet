@@ -12,8 +12,17 @@ pub fn Number.is_mixed(self) -> Bool { @has_whole() and @has_fraction() }
 // The top of this number when it's written as one fraction.
 pub fn Number.improper_top(self) -> Int { @whole * @bottom + @top }
 
+// This can't overflow, so that a claim can range over every Question.
 pub fn Number.is_above(self, other: Number) -> Bool {
-  @improper_top() * other.bottom > other.improper_top() * @bottom
+  claim never panics
+  claim result
+    == ((@whole * @bottom + @top) * other.bottom
+      > (other.whole * other.bottom + other.top) * @bottom)
+
+  wholes = @whole + @top / @bottom
+  other_wholes = other.whole + other.top / other.bottom
+  if wholes != other_wholes { return wholes > other_wholes }
+  i128(@top % @bottom) * other.bottom > i128(other.top % other.bottom) * @bottom
 }
 
 pub Number is Shown {

@@ -22,9 +22,11 @@ pub fn Pool.gather(lesson: Lesson, keep_per_level: Int, edit rng: Rng) -> Pool {
   claim identical(result.lesson, lesson)
 
   var pool = Pool { lesson, levels: [] }
-  candidates.for_each(lesson, question => {
-    pool.offer(Working.of(in_either_order(question, edit rng)), keep_per_level, edit rng)
-  })
+  for opening in candidates.openings(lesson) {
+    for question in candidates.starting_with(opening, lesson) {
+      pool.offer(Working.of(in_either_order(question, edit rng)), keep_per_level, edit rng)
+    }
+  }
 
   pool
 }
