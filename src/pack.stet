@@ -3,7 +3,7 @@ import random
 import ./difficulty
 import ./lesson { Lesson }
 import ./numbers { Calculation }
-import ./pool { Pool }
+import ./pool { Pool, all_differ, could_set, has_question }
 import ./working { Working }
 
 pub type Count = Int where it >= 1, "has to be at least 1"
@@ -16,11 +16,25 @@ pub type Pack {
 }
   claim every sheet in @sheets { follows(sheet, @lesson, @difficulties) }
   claim @difficulties.is_sorted()
-  claim not has_repeats(@sheets)
+
+  // No question appears twice, on one sheet or on two.
+  claim has_no_repeats(@sheets)
+
+spec fn has_no_repeats(sheets: [List<Working>]) -> Bool {
+  every number, sheet in sheets {
+    all_differ(sheet) and every earlier in 0..number {
+      every working in sheet { not has_question(sheets[earlier], working.question) }
+    }
+  }
+}
+
+spec fn is_dealt(sheets: [List<Working>], question: Calculation) -> Bool {
+  any sheet in sheets { has_question(sheet, question) }
+}
 
 spec fn follows(sheet: [Working], lesson: Lesson, difficulties: [Int]) -> Bool {
   sheet.size == difficulties.size and every at, working in sheet {
-    lesson.qualifies(working) and difficulty.of(working) == difficulties[at]
+    could_set(lesson, working) and difficulty.of(working) == difficulties[at]
   }
 }
 
@@ -41,19 +55,59 @@ pub fn Pack.make(lesson: Lesson, sheet_count: Count, wanted: Count, seed: Int) -
   difficulties = spread(counts.map(count => count / sheet_count), wanted)
   if difficulties.is_empty() { fail TooFew { qualifying: counts.sum() } }
 
-  var sheets = List<List<Working>>()
-  for _ in 0..sheet_count { sheets.push(deal_sheet(edit pool, difficulties)) }
-
-  if has_repeats(sheets) { panic("a question was dealt twice") }
+  sheets = deal(edit pool, difficulties, sheet_count)
   Pack { lesson, sheets, difficulties, qualifying: counts.sum() }
+}
+
+fn deal(edit pool: Pool, difficulties: [Int], sheet_count: Count) -> List<List<Working>> {
+  claim identical(pool.lesson, old pool.lesson)
+  claim result.size == sheet_count and has_no_repeats(result)
+  claim every sheet in result { follows(sheet, pool.lesson, difficulties) }
+
+  var sheets = List<List<Working>>()
+  for done in 0..sheet_count {
+    invariant identical(pool.lesson, old pool.lesson)
+    invariant sheets.size == done and has_no_repeats(sheets)
+    invariant every sheet in sheets { follows(sheet, pool.lesson, difficulties) }
+    invariant every question: Calculation {
+      not (pool.holds(question) and is_dealt(sheets, question))
+    }
+
+    invariant every question: Calculation {
+      (old pool).holds(question) == (pool.holds(question) or is_dealt(sheets, question))
+    }
+
+    sheets.push(deal_sheet(edit pool, difficulties))
+  }
+
+  sheets
 }
 
 fn deal_sheet(edit pool: Pool, difficulties: [Int]) -> List<Working> {
   claim identical(pool.lesson, old pool.lesson)
   claim follows(result, pool.lesson, difficulties)
+  claim all_differ(result)
+  claim every question: Calculation {
+    not (pool.holds(question) and has_question(result, question))
+  }
+
+  claim every question: Calculation {
+    (old pool).holds(question) == (pool.holds(question) or has_question(result, question))
+  }
 
   var sheet = List<Working>()
-  for score in difficulties {
+  for done, score in difficulties {
+    invariant identical(pool.lesson, old pool.lesson)
+    invariant follows(sheet, pool.lesson, difficulties[..done])
+    invariant all_differ(sheet)
+    invariant every question: Calculation {
+      not (pool.holds(question) and has_question(sheet, question))
+    }
+
+    invariant every question: Calculation {
+      (old pool).holds(question) == (pool.holds(question) or has_question(sheet, question))
+    }
+
     sheet.push(pool.draw(score) else panic("the pool keeps enough for every sheet"))
   }
 
@@ -83,19 +137,11 @@ fn spread(room: [Int], wanted: Count) -> List<Int> {
   chosen.sorted()
 }
 
-// A sum or a product that's only turned around counts as a repeat.
-fn has_repeats(sheets: [List<Working>]) -> Bool {
-  var seen = Set<Calculation>()
-  for sheet in sheets {
-    for working in sheet {
-      question: Calculation = working.question
-      if seen.has(question) { return true }
-      seen.add(question)
-      if question.operation is :add | :multiply {
-        seen.add(Calculation { ..question, left: question.right, right: question.left })
-      }
-    }
-  }
-
-  false
+// A repeat is noticed on the same sheet or another, even turned around, and nothing else is one.
+pub proof fn repeats_are_noticed(one: Working, other: Working) {
+  spec (a, b) = (one.question, other.question)
+  spec is_turned = a.left == b.right and a.right == b.left and a.operation == b.operation
+  spec is_repeat = a == b or (is_turned and a.operation is :add | :multiply)
+  claim has_no_repeats([[one], [other]]) == not is_repeat
+  claim has_no_repeats([[one, other]]) == not is_repeat
 }

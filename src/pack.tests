@@ -1,4 +1,4 @@
-import ./examples { lesson_of, question }
+import ./examples { lesson_of }
 
 // Three questions in thirds qualify, and eight harder ones in fifths.
 fn few() -> Lesson {
@@ -45,15 +45,13 @@ test "a spread uses all the room that it needs, and no more than there is" (
   }
 }
 
-fn repeats(first: Str, second: Str) -> Bool {
-  (one, other) = (Working.of(question(first)), Working.of(question(second)))
-  expect has_repeats([[one], [other]]) == has_repeats([[one, other]])
-  has_repeats([[one, other]])
-}
+test "no question is dealt twice, even turned around" (seed: Int) {
+  lesson = lesson_of([:add, :multiply, :mixed, :improper, :carry], :mixed, [2, 3, 6], max_whole: 2)
+  dealt = Pack.make(lesson, 2, 1000, seed).sheets.flat_map(sheet => sheet)
+  keys = dealt.map(working => {
+    asked = working.question
+    (asked.operation, ["{asked.left}", "{asked.right}"].sorted().join(" and "))
+  })
 
-test "a repeat is noticed on the same sheet or another, even turned around" {
-  expect repeats("5 − 2/3", "5 − 2/3")
-    and repeats("1/3 + 1/4", "1/4 + 1/3")
-    and repeats("3 × 1/4", "1/4 × 3")
-  expect not repeats("1/3 ÷ 1/4", "1/4 ÷ 1/3") and not repeats("1/3 + 1/3", "1/3 × 1/3")
+  expect Set.of(keys).size == keys.size and keys.size > 20
 }

@@ -1,6 +1,6 @@
 // A random sample of the questions that qualify for a lesson, sorted by difficulty.
 import random { Rng }
-import ./candidates
+import ./candidates { is_candidate, is_in_order, opening_of }
 import ./difficulty
 import ./lesson { Lesson }
 import ./numbers { Calculation, Question }
@@ -8,30 +8,90 @@ import ./working { Working }
 
 // `found` counts all that qualify at one difficulty, and `kept` is a fair sample of them.
 type Level { found: Size = 0, kept: List<Working> = [] }
+  claim all_differ(@kept)
 
 // A level's position is its difficulty.
 pub type Pool { pub readonly lesson: Lesson, levels: List<Level> }
   claim every score, level in @levels {
     every working in level.kept {
-      @lesson.qualifies(working) and difficulty.of(working) == score
+      could_set(@lesson, working) and difficulty.of(working) == score
     }
   }
+
+// Whether the question may be on a sheet for this lesson.
+pub spec fn could_set(lesson: Lesson, working: Working) -> Bool {
+  opaque
+  lesson.qualifies(working) and is_candidate(working.question, lesson.max_whole)
+}
+
+// The questions of this difficulty that are left to draw.
+pub spec fn Pool.left(self, score: Int) -> [Working] {
+  if 0 <= score < @levels.size { @levels[score].kept } else { [] }
+}
+
+pub spec fn Pool.holds(self, question: Calculation) -> Bool {
+  any level in @levels { has_question(level.kept, question) }
+}
+
+pub spec fn all_differ(workings: [Working]) -> Bool {
+  every at, working in workings {
+    every earlier in 0..at { not workings[earlier].question.repeats(working.question) }
+  }
+}
+
+pub spec fn has_question(workings: [Working], question: Calculation) -> Bool {
+  any working in workings { working.question.repeats(question) }
+}
 
 // Tries every candidate, so that a sheet is never short while a question is left to be found.
 pub fn Pool.gather(lesson: Lesson, keep_per_level: Int, edit rng: Rng) -> Pool {
   claim identical(result.lesson, lesson)
 
   var pool = Pool { lesson, levels: [] }
-  for opening in candidates.openings(lesson) {
-    for question in candidates.starting_with(opening, lesson) {
-      pool.offer(Working.of(in_either_order(question, edit rng)), keep_per_level, edit rng)
+  openings = candidates.openings(lesson)
+  for done, opening in openings {
+    invariant identical(pool.lesson, lesson)
+    invariant every question: Calculation {
+      if is_in_order(question) and pool.holds(question) {
+        openings[..done].has(opening_of(question))
+      }
     }
+
+    pool.offer_all(candidates.starting_with(opening, lesson), keep_per_level, edit rng)
   }
 
   pool
 }
 
+fn Pool.offer_all(edit self, questions: [Question], keep: Int, edit rng: Rng) {
+  proved require questions.all_distinct(question => question)
+  proved require every question in questions {
+    is_candidate(question, @lesson.max_whole) and is_in_order(question) and not @holds(question)
+  }
+
+  claim identical(@lesson, old @lesson)
+  claim every question: Calculation {
+    if is_in_order(question) and @holds(question) {
+      (old self).holds(question) or questions.any(offered => offered == question)
+    }
+  }
+
+  for done, question in questions {
+    invariant identical(@lesson, old @lesson)
+    invariant every held: Calculation {
+      if is_in_order(held) and @holds(held) {
+        (old self).holds(held) or questions[..done].any(offered => offered == held)
+      }
+    }
+
+    prove not @holds(question)
+    @offer(Working.of(in_either_order(question, edit rng)), keep, edit rng)
+  }
+}
+
 fn in_either_order(question: Question, edit rng: Rng) -> Question {
+  claim result.repeats(question)
+
   if question.operation is :add | :multiply and rng.below(2) == 0 {
     Calculation { ..question, left: question.right, right: question.left }
   } else {
@@ -39,21 +99,34 @@ fn in_either_order(question: Question, edit rng: Rng) -> Question {
   }
 }
 
-// Reservoir sampling, which also leaves the sample in a random order.
 fn Pool.offer(edit self, take working: Working, keep: Int, edit rng: Rng) {
+  proved require is_candidate(working.question, @lesson.max_whole), not @holds(working.question)
   claim identical(@lesson, old @lesson)
+  claim every question: Calculation {
+    if @holds(question) {
+      (old self).holds(question) or working.question.repeats(question)
+    }
+  }
 
   if not @lesson.admits(working) { return }
   score = difficulty.of(working)
   @levels.grow_to(score + 1, Level {})
-  edit level = @levels[score]
-  level.found += 1
-  at = rng.below(level.found)
-  if level.kept.size < keep {
-    level.kept.push(working)
-    level.kept.swap(at, level.kept.size - 1)
-  } else if at < level.kept.size {
-    level.kept[at] = working
+  prove not has_question(@levels[score].kept, working.question)
+  @levels[score].add(working, keep, edit rng)
+}
+
+// Reservoir sampling, which also leaves the sample in a random order.
+fn Level.add(edit self, take working: Working, keep: Int, edit rng: Rng) {
+  proved require not has_question(@kept, working.question)
+  claim every held in @kept { held == working or (old @kept).has(held) }
+
+  @found += 1
+  at = rng.below(@found)
+  if @kept.size < keep {
+    @kept.push(working)
+    @kept.swap(at, @kept.size - 1)
+  } else if at < @kept.size {
+    @kept[at] = working
   }
 }
 
@@ -64,9 +137,36 @@ pub fn Pool.counts(self) -> List<Int> { @levels.map(level => level.found) }
 pub fn Pool.draw(edit self, score: Int) -> Working? {
   claim identical(@lesson, old @lesson)
   claim if result is some(working) {
-    @lesson.qualifies(working) and difficulty.of(working) == score
+    could_set(@lesson, working) and difficulty.of(working) == score
   }
 
+  claim every question: Calculation {
+    is_drawn = result is some(working) and working.question.repeats(question)
+    (old self).holds(question) == (@holds(question) or is_drawn)
+      and not (@holds(question) and is_drawn)
+  }
+
+  proof question_has_one_level(self)
   edit level = try @levels.get(score)
   level.kept.pop()
+}
+
+proof fn question_has_one_level(pool: Pool) {
+  claim every score, level in pool.levels {
+    every working in level.kept {
+      every other_score, other_level in pool.levels {
+        every other in other_level.kept {
+          if working.question.repeats(other.question) { score == other_score }
+        }
+      }
+    }
+  }
+
+  prove every one: Working {
+    every other: Working {
+      if one.question.repeats(other.question) { difficulty.of(one) == difficulty.of(other) }
+    }
+  } by {
+    if one.question.repeats(other.question) { difficulty.repeats_are_equally_hard(one, other) }
+  }
 }
