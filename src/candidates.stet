@@ -132,7 +132,7 @@ proof fn nothing_wanted_is_skipped(question: Question, lesson: Lesson, largest: 
   claim is_written_naturally(without_wholes(question))
 }
 
-table skill_of(operation: Operation) -> Skill {
+pub table skill_of(operation: Operation) -> Skill {
   :add      => :add
   :subtract => :subtract
   :multiply => :multiply

@@ -5,6 +5,8 @@ import ./values
 import ./working { Working }
 
 pub fn of(working: Working) -> Int {
+  claim result >= 0
+
   Skill.all.sum(skill => if working.needs(skill) { skill.effort } else { 0 })
     + size_effort(largest_number(working))
 }

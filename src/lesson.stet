@@ -78,7 +78,7 @@ pub spec fn Lesson.has_denominator(self, bottom: Int) -> Bool {
   bottom == 1 or any allowed in @denominators { allowed == bottom }
 }
 
-proof fn denominators_go_by_the_question(lesson: Lesson, working: Working) {
+pub proof fn denominators_go_by_the_question(lesson: Lesson, working: Working) {
   claim lesson.keeps_to_denominators(working) == lesson.has_denominators_for(working.question)
 
   spec question = working.question

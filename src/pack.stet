@@ -3,7 +3,7 @@ import random
 import ./difficulty
 import ./lesson { Lesson }
 import ./numbers { Calculation }
-import ./pool { Pool, all_differ, could_set, has_question }
+import ./pool { Pool, all_differ, could_set, has_question, row_fits_level }
 import ./working { Working }
 
 pub type Count = Int where it >= 1, "has to be at least 1"
@@ -38,6 +38,20 @@ spec fn follows(sheet: [Working], lesson: Lesson, difficulties: [Int]) -> Bool {
   }
 }
 
+// Whether the row has a new question for each sheet, all different and of one difficulty.
+spec fn could_add(
+  row: [Working],
+  sheets: [List<Working>],
+  sheet_count: Int,
+  lesson: Lesson,
+) -> Bool {
+  row.size == sheet_count and all_differ(row) and every working in row {
+    could_set(lesson, working)
+      and not is_dealt(sheets, working.question)
+      and difficulty.of(working) == difficulty.of(row[0])
+  }
+}
+
 // No difficulty has a question for every sheet.
 pub data TooFew { qualifying: Int }
 
@@ -47,25 +61,104 @@ pub fn Pack.make(lesson: Lesson, sheet_count: Count, wanted: Count, seed: Int) -
     identical(result.lesson, lesson) and result.sheets.size == sheet_count
   }
 
+  claim if succeeds { 1 <= result.difficulties.size <= wanted }
+
+  // The sheets are short, or there are none, only if they can't all take one more question.
+  claim if succeeds and result.difficulties.size < wanted {
+    every row: List<Working> { not could_add(row, result.sheets, sheet_count, lesson) }
+  }
+
+  claim if fails {
+    every row: List<Working> { not could_add(row, [], sheet_count, lesson) }
+  }
+
   var rng = random.new(seed)
 
   // One difficulty may have to fill every sheet. If that's more than can be counted, keep them all.
-  var pool = Pool.gather(lesson, sheet_count.saturating_mul(wanted), edit rng)
-  counts = pool.counts()
-  difficulties = spread(counts.map(count => count / sheet_count), wanted)
-  if difficulties.is_empty() { fail TooFew { qualifying: counts.sum() } }
+  keep = sheet_count.saturating_mul(wanted)
+  var pool = Pool.gather(lesson, keep, edit rng)
+  qualifying = pool.counts().sum()
+  difficulties = plan(pool, sheet_count, wanted)
+  prove if difficulties.size < wanted {
+    every working: Working {
+      if could_set(lesson, working) { pool.holds(working.question) }
+    }
+  }
+
+  if difficulties.is_empty() {
+    prove every row: List<Working> { not could_add(row, [], sheet_count, lesson) } by {
+      no_row_is_left(pool, [], sheet_count, row)
+    }
+
+    fail TooFew { qualifying }
+  }
 
   sheets = deal(edit pool, difficulties, sheet_count)
-  Pack { lesson, sheets, difficulties, qualifying: counts.sum() }
+  if difficulties.size < wanted {
+    prove every row: List<Working> { not could_add(row, sheets, sheet_count, lesson) } by {
+      no_row_is_left(pool, sheets, sheet_count, row)
+    }
+  }
+
+  Pack { lesson, sheets, difficulties, qualifying }
+}
+
+proof fn no_row_is_left(pool: Pool, sheets: [List<Working>], sheet_count: Count, row: [Working]) {
+  require every working: Working {
+    if could_set(pool.lesson, working) {
+      pool.holds(working.question) or is_dealt(sheets, working.question)
+    }
+  }
+
+  require every score: Int { pool.left(score).size < sheet_count }
+  claim not could_add(row, sheets, sheet_count, pool.lesson)
+
+  if could_add(row, sheets, sheet_count, pool.lesson) {
+    row_fits_level(pool, row, difficulty.of(row[0]))
+  }
+}
+
+// The difficulty of each question on a sheet.
+fn plan(pool: Pool, sheet_count: Count, wanted: Count) -> List<Int> {
+  claim result.is_sorted() and result.size <= wanted
+  claim every score: Int {
+    sheet_count * result.count_of(score) <= pool.left(score).size
+  }
+
+  claim if result.size < wanted {
+    every score: Int {
+      pool.left(score).size < sheet_count * result.count_of(score) + sheet_count
+        and pool.left(score).size < sheet_count * wanted
+    }
+  }
+
+  spread(pool.stock().map(count => count / sheet_count), wanted)
 }
 
 fn deal(edit pool: Pool, difficulties: [Int], sheet_count: Count) -> List<List<Working>> {
+  proved require every score: Int {
+    sheet_count * difficulties.count_of(score) <= pool.left(score).size
+  }
+
+  claim every score: Int {
+    pool.left(score).size
+      == (old pool).left(score).size - sheet_count * difficulties.count_of(score)
+  }
+
+  claim every question: Calculation {
+    if (old pool).holds(question) { pool.holds(question) or is_dealt(result, question) }
+  }
+
   claim identical(pool.lesson, old pool.lesson)
   claim result.size == sheet_count and has_no_repeats(result)
   claim every sheet in result { follows(sheet, pool.lesson, difficulties) }
 
   var sheets = List<List<Working>>()
   for done in 0..sheet_count {
+    invariant every score: Int {
+      pool.left(score).size == (old pool).left(score).size - done * difficulties.count_of(score)
+    }
+
     invariant identical(pool.lesson, old pool.lesson)
     invariant sheets.size == done and has_no_repeats(sheets)
     invariant every sheet in sheets { follows(sheet, pool.lesson, difficulties) }
@@ -84,6 +177,12 @@ fn deal(edit pool: Pool, difficulties: [Int], sheet_count: Count) -> List<List<W
 }
 
 fn deal_sheet(edit pool: Pool, difficulties: [Int]) -> List<Working> {
+  proved require every score: Int { difficulties.count_of(score) <= pool.left(score).size }
+  claim never panics
+  claim every score: Int {
+    pool.left(score).size == (old pool).left(score).size - difficulties.count_of(score)
+  }
+
   claim identical(pool.lesson, old pool.lesson)
   claim follows(result, pool.lesson, difficulties)
   claim all_differ(result)
@@ -97,6 +196,10 @@ fn deal_sheet(edit pool: Pool, difficulties: [Int]) -> List<Working> {
 
   var sheet = List<Working>()
   for done, score in difficulties {
+    invariant every other: Int {
+      pool.left(other).size == (old pool).left(other).size - difficulties[..done].count_of(other)
+    }
+
     invariant identical(pool.lesson, old pool.lesson)
     invariant follows(sheet, pool.lesson, difficulties[..done])
     invariant all_differ(sheet)
@@ -117,24 +220,65 @@ fn deal_sheet(edit pool: Pool, difficulties: [Int]) -> List<Working> {
 // Chooses a difficulty for each question on a sheet, as evenly as possible. `room[score]` is how
 // many questions of that difficulty a sheet can have.
 fn spread(room: [Int], wanted: Count) -> List<Int> {
-  claim result.is_sorted()
+  claim result.is_sorted() and result.size <= wanted
+  claim every score: Int { result.count_of(score) <= room_at(room, score) }
+  claim if result.size < wanted {
+    every score: Int { result.count_of(score) == room_at(room, score) }
+  }
 
   var chosen = List<Int>(), round = 0
   while chosen.size < wanted {
+    invariant round >= 0 and chosen.size <= wanted
+    invariant every score: Int { chosen.count_of(score) <= min(room_at(room, score), round) }
+    invariant if chosen.size < wanted {
+      every score: Int { chosen.count_of(score) == min(room_at(room, score), round) }
+    }
+
     var open = List<Int>()
     for score, limit in room {
+      invariant every other: Int {
+        open.count_of(other) == Int(other < score and room_at(room, other) > round)
+      }
+
       if limit > round { open.push(score) }
     }
 
     if open.is_empty() { break }
 
     // The last round may not reach every difficulty, so it takes them at even intervals.
-    taken = min(wanted - chosen.size, open.size)
-    for at in 0..taken { chosen.push(open[(2 * at + 1) * open.size / (2 * taken)]) }
+    chosen.append(evenly_spaced(open, min(wanted - chosen.size, open.size)))
     round += 1
   }
 
   chosen.sorted()
+}
+
+spec fn room_at(room: [Int], score: Int) -> Int { max(room.get(score) else 0, 0) }
+
+fn evenly_spaced(scores: [Int], count: Int) -> List<Int> {
+  require 1 <= count <= scores.size
+  claim result.size == count
+  claim every score: Int { result.count_of(score) <= scores.count_of(score) }
+  claim if count == scores.size { result == scores }
+
+  var picked = List<Int>()
+  spec var passed = 0
+  for at in 0..count {
+    invariant picked.size == at and 0 <= passed <= scores.size
+    invariant passed <= (2 * at + 1) * scores.size / (2 * count)
+    invariant every score: Int { picked.count_of(score) <= scores[..passed].count_of(score) }
+    invariant if count == scores.size { picked == scores[..at] }
+
+    position = (2 * at + 1) * scores.size / (2 * count)
+    prove every score: Int {
+      scores[..passed].count_of(score) <= scores[..position].count_of(score)
+    }
+
+    picked.push(scores[position])
+    spec passed = position + 1
+  }
+
+  picked
 }
 
 // A repeat is noticed on the same sheet or another, even turned around, and nothing else is one.

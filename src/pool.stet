@@ -1,9 +1,10 @@
 // A random sample of the questions that qualify for a lesson, sorted by difficulty.
 import random { Rng }
-import ./candidates { is_candidate, is_in_order, opening_of }
+import ./candidates { is_candidate, is_in_order, is_wanted, opening_of }
 import ./difficulty
-import ./lesson { Lesson }
+import ./lesson { Lesson, denominators_go_by_the_question, repeats_qualify_together }
 import ./numbers { Calculation, Question }
+import ./values
 import ./working { Working }
 
 // `found` counts all that qualify at one difficulty, and `kept` is a fair sample of them.
@@ -39,6 +40,11 @@ pub spec fn all_differ(workings: [Working]) -> Bool {
   }
 }
 
+// The question is here, unless there are enough others of its difficulty.
+pub spec fn Pool.covers(self, working: Working, keep: Int) -> Bool {
+  @holds(working.question) or @left(difficulty.of(working)).size >= keep
+}
+
 pub spec fn has_question(workings: [Working], question: Calculation) -> Bool {
   any working in workings { working.question.repeats(question) }
 }
@@ -46,6 +52,9 @@ pub spec fn has_question(workings: [Working], question: Calculation) -> Bool {
 // Tries every candidate, so that a sheet is never short while a question is left to be found.
 pub fn Pool.gather(lesson: Lesson, keep_per_level: Int, edit rng: Rng) -> Pool {
   claim identical(result.lesson, lesson)
+  claim every working: Working {
+    if could_set(lesson, working) { result.covers(working, keep_per_level) }
+  }
 
   var pool = Pool { lesson, levels: [] }
   openings = candidates.openings(lesson)
@@ -57,10 +66,42 @@ pub fn Pool.gather(lesson: Lesson, keep_per_level: Int, edit rng: Rng) -> Pool {
       }
     }
 
+    invariant every working: Working {
+      if could_set(lesson, working)
+          and openings[..done].has(opening_of(in_order(working.question))) {
+        pool.covers(working, keep_per_level)
+      }
+    }
+
+    prove every working: Working {
+      if could_set(lesson, working) { is_wanted(in_order(working.question), lesson) }
+    } by {
+      is_searched_for(lesson, working)
+    }
+
     pool.offer_all(candidates.starting_with(opening, lesson), keep_per_level, edit rng)
   }
 
+  prove every working: Working {
+    if could_set(lesson, working) { is_wanted(in_order(working.question), lesson) }
+  } by {
+    is_searched_for(lesson, working)
+  }
+
   pool
+}
+
+spec fn in_order(question: Calculation) -> Calculation {
+  if is_in_order(question) { question } else { question.turned() }
+}
+
+proof fn is_searched_for(lesson: Lesson, working: Working) {
+  require could_set(lesson, working)
+  claim is_wanted(in_order(working.question), lesson)
+
+  denominators_go_by_the_question(lesson, working)
+  prove working.needs(candidates.skill_of(working.question.operation))
+  if not is_in_order(working.question) { values.turning_keeps_answer(working.question) }
 }
 
 fn Pool.offer_all(edit self, questions: [Question], keep: Int, edit rng: Rng) {
@@ -76,7 +117,23 @@ fn Pool.offer_all(edit self, questions: [Question], keep: Int, edit rng: Rng) {
     }
   }
 
+  claim every working: Working {
+    if (old self).covers(working, keep)
+        or (could_set(@lesson, working)
+          and questions.any(offered => offered == in_order(working.question))) {
+      @covers(working, keep)
+    }
+  }
+
   for done, question in questions {
+    invariant every working: Working {
+      if (old self).covers(working, keep)
+          or (could_set(@lesson, working)
+            and questions[..done].any(offered => offered == in_order(working.question))) {
+        @covers(working, keep)
+      }
+    }
+
     invariant identical(@lesson, old @lesson)
     invariant every held: Calculation {
       if is_in_order(held) and @holds(held) {
@@ -108,9 +165,35 @@ fn Pool.offer(edit self, take working: Working, keep: Int, edit rng: Rng) {
     }
   }
 
+  claim every other: Working {
+    if (old self).covers(other, keep)
+        or (could_set(@lesson, other) and working.question.repeats(other.question)) {
+      @covers(other, keep)
+    }
+  }
+
+  prove every other: Working {
+    if working.question.repeats(other.question) {
+      @lesson.qualifies(working) == @lesson.qualifies(other)
+        and difficulty.of(working) == difficulty.of(other)
+    }
+  } by {
+    repeats_qualify_together(@lesson, working, other)
+    difficulty.repeats_are_equally_hard(working, other)
+  }
+
+  prove every one: Working {
+    every other: Working {
+      if one.question.repeats(other.question) { difficulty.of(one) == difficulty.of(other) }
+    }
+  } by {
+    if one.question.repeats(other.question) { difficulty.repeats_are_equally_hard(one, other) }
+  }
+
   if not @lesson.admits(working) { return }
   score = difficulty.of(working)
   @levels.grow_to(score + 1, Level {})
+  prove 0 <= score < @levels.size
   prove not has_question(@levels[score].kept, working.question)
   @levels[score].add(working, keep, edit rng)
 }
@@ -119,6 +202,8 @@ fn Pool.offer(edit self, take working: Working, keep: Int, edit rng: Rng) {
 fn Level.add(edit self, take working: Working, keep: Int, edit rng: Rng) {
   proved require not has_question(@kept, working.question)
   claim every held in @kept { held == working or (old @kept).has(held) }
+  claim @kept.size >= old @kept.size
+  claim @kept.size >= keep or (@kept.has(working) and every held in old @kept { @kept.has(held) })
 
   @found += 1
   at = rng.below(@found)
@@ -133,9 +218,21 @@ fn Level.add(edit self, take working: Working, keep: Int, edit rng: Rng) {
 // How many questions qualify at each difficulty, whether or not they were kept.
 pub fn Pool.counts(self) -> List<Int> { @levels.map(level => level.found) }
 
+// How many questions are left to draw at each difficulty.
+pub fn Pool.stock(self) -> List<Int> {
+  claim every score: Int { (result.get(score) else 0) == @left(score).size }
+
+  @levels.map(level => level.kept.size)
+}
+
 // Removes a question of this difficulty, if one is left.
 pub fn Pool.draw(edit self, score: Int) -> Working? {
   claim identical(@lesson, old @lesson)
+  claim (result is none) == (old self).left(score).is_empty()
+  claim every other: Int {
+    @left(other).size == (old self).left(other).size - Int(other == score and result is not none)
+  }
+
   claim if result is some(working) {
     could_set(@lesson, working) and difficulty.of(working) == score
   }
@@ -149,6 +246,27 @@ pub fn Pool.draw(edit self, score: Int) -> Working? {
   proof question_has_one_level(self)
   edit level = try @levels.get(score)
   level.kept.pop()
+}
+
+// A row of different questions that are all here is no longer than what's left of their difficulty.
+pub proof fn row_fits_level(pool: Pool, row: [Working], score: Int) {
+  require all_differ(row)
+  require every working in row {
+    pool.holds(working.question) and difficulty.of(working) == score
+  }
+
+  claim row.size <= pool.left(score).size
+
+  spec keys = pool.left(score).map(working => in_order(working.question))
+  prove every working in row { has_question(pool.left(score), working.question) } by {
+    prove every other: Working {
+      if other.question.repeats(working.question) { difficulty.of(other) == score }
+    } by {
+      difficulty.repeats_are_equally_hard(other, working)
+    }
+  }
+
+  pigeonhole(row, working => in_order(working.question), keys)
 }
 
 proof fn question_has_one_level(pool: Pool) {
