@@ -24,6 +24,26 @@ fn main() -> u8 {
 
 fn make(options: Make) -> u8 {
   claim before print(_) { Checked.of returned _ }
+  claim before Checked.of(pack) { is_as_asked(pack, options) }
+
+  // The teacher is warned just when the sheets are short, and is told if nothing is printed.
+  claim before print(_) {
+    any Checked.of(pack) returned _ {
+      if pack.difficulties.size < options.questions {
+        Log.line called
+      } else {
+        Log.line never called
+      }
+    }
+  }
+
+  claim if result == 0 { io.write_stdout returned _ } else { Log.line called }
+
+  // She goes without sheets only if the search, Python's check or the printing failed.
+  claim result == 0 or Pack.make failed _ or Checked.of failed _ or io.write_stdout failed _
+  claim before Pack.make(lesson, sheets, wanted, _) {
+    options.asks_for(lesson) and sheets == options.sheets and wanted == options.questions
+  }
 
   seed = options.seed else (1 + Random.below(99_999))
   pack = Pack.make(options.lesson(), options.sheets, options.questions, seed) catch e {
@@ -46,6 +66,12 @@ fn make(options: Make) -> u8 {
   }
 
   print(pages.render(checked, seed))
+}
+
+spec fn is_as_asked(pack: Pack, options: Make) -> Bool {
+  options.asks_for(pack.lesson)
+    and pack.sheets.size == options.sheets
+    and pack.difficulties.size <= options.questions
 }
 
 fn shortage(qualifying: Int, sheets: Int) -> Text {

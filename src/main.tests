@@ -36,6 +36,19 @@ test "a short sheet is printed with a warning" with scenarios {
   })
 }
 
+test "the warning comes as soon as one question is missing" with scenarios {
+  with_tool(() => {
+    thirds_and_fifths = "{borrowing} --denominators 3,5 --max-whole 2 --sheets 2"
+    full = run_command("{thirds_and_fifths} --questions 5")
+    expect full.exit_code == 0 and full.stderr == "" and full.stdout.count("borrow one whole") == 10
+
+    short = run_command("{thirds_and_fifths} --questions 6")
+    expect short.exit_code == 0 and short.stdout.count("borrow one whole") == 10
+    expect short.stderr
+      == "worksheets: each sheet has 5 questions, not 6. Only 11 questions qualify, and the 2 sheets have to match without sharing any. Try more skills or denominators, or fewer sheets.\n"
+  })
+}
+
 test "an empty sheet isn't printed" with scenarios {
   with_tool(() => {
     expect run_command("{borrowing} --denominators 2,10")

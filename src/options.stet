@@ -27,7 +27,18 @@ pub Make is cli.Cli {
   skills as "--skills LIST", focus as "--focus SKILL", denominators as "--denominators LIST"
 }
 
+pub spec fn Make.asks_for(self, lesson: Lesson) -> Bool {
+  lesson.focus == @focus
+    and lesson.max_whole == @max_whole
+    and (every skill: Skill { lesson.skills.has(skill) == @skills.list.has(skill) })
+    and (every bottom: Int {
+      lesson.denominators.has(bottom) == @denominators.list.has(bottom)
+    })
+}
+
 pub fn Make.lesson(self) -> Lesson {
+  claim @asks_for(result)
+
   Lesson {
     skills: Set.of(@skills.list),
     focus: @focus,
