@@ -1,20 +1,101 @@
-// Has Python check a pack. Only a pack that passes can be laid out for printing.
-import ./checker { Checker, Entry }
+// Lays out a pack, and has Python check it. Only pages that pass can be printed.
+import ./checker { Checker, Entry, Reading, Solution }
 import ./mistakes { Mistake }
+import ./numbers { Calculation, Line, Number }
 import ./pack { Pack }
+import ./pages
 import ./working { Working }
 
-pub check Checked { pub pack: Pack }
+pub check Checked { pub text: Text }
 
 pub data Disagreement { fault: Text }
 
-pub fn Checked.of(take pack: Pack) -> Checked {
-  claim if succeeds { Checker.find_faults returned [] }
+pub fn Checked.of(pack: Pack, seed: Int) -> Checked {
+  claim if succeeds {
+    any Checker.find_faults(entries) returned faults {
+      faults.is_empty() and every sheet in pack.sheets {
+        every working in sheet { entries.has(entry_for(working)) }
+      }
+    }
+  }
 
-  entries = pack.sheets.flat_map(sheet => sheet.map(working => entry_for(working)))
-  faults = Checker.find_faults(entries)
+  claim if succeeds {
+    any Checker.read_back(text) returned reading {
+      text == result.text and shows(reading, pack.sheets)
+    }
+  }
+
+  faults =
+    Checker.find_faults(pack.sheets.flat_map(sheet => sheet.map(working => entry_for(working))))
   if faults.first() is some(fault) { fail Disagreement { fault } }
-  Checked { pack }
+
+  text = pages.render(pack, seed)
+  if not is_faithful(Checker.read_back(text), pack.sheets) {
+    fail Disagreement { fault: "the pages don't show the questions and answers that were worked" }
+  }
+
+  Checked { text }
+}
+
+// Each question is in the same place on its worksheet and its key, which has all of its lines.
+spec fn shows(reading: Reading, sheets: [List<Working>]) -> Bool {
+  reading.worksheets.size == sheets.size
+    and reading.keys.size == sheets.size
+    and every number, sheet in sheets {
+      (worksheet, key) = (reading.worksheets[number], reading.keys[number])
+      worksheet.size == sheet.size and key.size == sheet.size and every at, working in sheet {
+        worksheet[at] == working.question and solves(key[at], working)
+      }
+    }
+}
+
+spec fn solves(solution: Solution, working: Working) -> Bool {
+  solution.question == working.question
+    and solution.lines.size == working.steps.size
+    and every at, line in solution.lines {
+      step = working.steps[at]
+      match line {
+        :number(number) => step.line is :number(worked) and is_printed(number, worked)
+        :calculation(calculation) => step.line is :calculation(worked)
+          and calculation.operation == worked.operation
+          and is_printed(calculation.left, worked.left)
+          and is_printed(calculation.right, worked.right)
+      }
+    }
+}
+
+spec fn is_printed(number: Number, worked: Number) -> Bool {
+  number.whole == worked.whole
+    and number.top == worked.top
+    and number.bottom == if worked.top > 0 { worked.bottom } else { 1 }
+}
+
+fn is_faithful(reading: Reading, sheets: [List<Working>]) -> Bool {
+  claim if result { shows(reading, sheets) }
+
+  reading.worksheets
+      == sheets.map(sheet => sheet.map(working => Calculation { ..working.question }))
+    and reading.keys == sheets.map(sheet => sheet.map(working => solution_of(working)))
+}
+
+fn solution_of(working: Working) -> Solution {
+  Solution { question: working.question, lines: working.steps.map(step => as_printed(step.line)) }
+}
+
+fn as_printed(line: Line) -> Line {
+  match line {
+    :calculation(calculation) => :calculation(Calculation {
+      ..calculation,
+      left: without_idle_bottom(calculation.left),
+      right: without_idle_bottom(calculation.right),
+    })
+    :number(number) => :number(without_idle_bottom(number))
+  }
+}
+
+// A number with no fraction is printed as just its whole.
+fn without_idle_bottom(number: Number) -> Number {
+  if number.has_fraction() { number } else { Number { whole: number.whole } }
 }
 
 fn entry_for(working: Working) -> Entry {

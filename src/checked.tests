@@ -1,18 +1,19 @@
 // These tests call the real Python, except where they set its answer.
 import glue
-import ./examples { Operand, lesson_of, question }
-import ./numbers { Calculation, Operation, Question }
+import ./examples { Operand, calculation, lesson_of, number, question }
+import ./numbers { Operation, Question }
+import ./skills { Skill }
 
 fn small_pack() -> Pack { Pack.make(lesson_of([:subtract, :borrow], :borrow), 2, 3, 1) }
 
 test "a right pack passes, and all its questions are sent" {
-  expect Checked.of(small_pack()).pack.sheets == small_pack().sheets
+  expect Checked.of(small_pack(), 1).text == pages.render(small_pack(), 1)
   expect Checker.find_faults.calls[0].args.entries.size == 6
 }
 
 test "a pack that Python disagrees with is refused" {
   Checker.find_faults.answer_next(["no"])
-  expect Checked.of(small_pack()) fails Disagreement { fault: "no" }
+  expect Checked.of(small_pack(), 1) fails Disagreement { fault: "no" }
 }
 
 test "Python finds a wrong line, however close it is" {
@@ -43,4 +44,86 @@ test "Python agrees about any question" (left: Operand, operation: Operation, ri
   faults = Checker.find_faults([entry_for(working)])
   expect faults.all(fault => fault.starts_with("a mistake gets"))
   expect faults.is_empty() != mistakes.is_lucky(working)
+}
+
+fn worksheet_page() -> Text {
+  [
+    "Fractions: set 7, worksheet 1",
+    "",
+    "Name: ____",
+    "",
+    "",
+    "           2                  1     11",
+    "1)   5  −  ─  =       2)   2 ──  +  ──  =",
+    "           3                 12     12",
+    "",
+    "",
+  ].join("\n")
+}
+
+fn key_page() -> Text {
+  [
+    "Fractions: set 7, worksheet 1, answer key",
+    "",
+    "1)    5 − 2/3",
+    "    = 4 3/3 − 2/3  borrow one whole",
+    "    = 4 1/3        subtract",
+    "",
+  ].join("\n")
+}
+
+fn two_pages() -> Text { "{worksheet_page()}\x0c{key_page()}" }
+
+test "Python reads what the pages say" {
+  lines: List<Line> = [:calculation(calculation("4 3/3 − 2/3")), :number(number("4 1/3"))]
+  expect Checker.read_back(two_pages()) == Reading {
+    worksheets: [[calculation("5 − 2/3"), calculation("2 1/12 + 11/12")]],
+    keys: [[Solution { question: calculation("5 − 2/3"), lines }]],
+  }
+}
+
+test "Python refuses pages that are misnumbered or out of line" {
+  (right, wrong) = each(
+    ("  2                  1", " 2                   1"),
+    ("   12     12", "    12    12"),
+    ("──  +", "─   +"),
+    ("5  −", "5   "),
+    ("──  =", "──"),
+    ("2)", "3)"),
+    ("1)    5", "2)    5"),
+    ("1, answer key", "2, answer key"),
+    ("= 4 1/3", "  4 1/3"),
+  )
+
+  expect Checker.read_back(two_pages().replace(right, wrong)) fails glue.LibraryError { .. }
+}
+
+type Misprint =
+  | swapped_questions
+  | swapped_keys
+  | lost_question
+  | lost_line
+  | skipped_ahead
+  | extra_page
+
+test "pages that read differently from the pack are refused" {
+  var reading = Checker.read_back(pages.render(small_pack(), 1))
+  match each(Misprint.all) {
+    :swapped_questions => reading.worksheets[1].swap(0, 2)
+    :swapped_keys => reading.keys.swap(0, 1)
+    :lost_question => reading.worksheets[0].truncate(2)
+    :lost_line => reading.keys[1][2].lines.truncate(1)
+    :skipped_ahead => reading.keys[0][0].lines[0] = reading.keys[0][0].lines[1]
+    :extra_page => reading.worksheets.push([])
+  }
+
+  Checker.read_back.answer_next(reading)
+  expect Checked.of(small_pack(), 1) fails Disagreement {
+    fault: "the pages don't show the questions and answers that were worked",
+  }
+}
+
+test "the pages of any lesson read back" (seed: Int) {
+  lesson = lesson_of(Skill.all, each(Skill.all), [2, 3, 6, 12], max_whole: 2)
+  expect Checked.of(Pack.make(lesson, 2, 11, seed), seed) succeeds
 }

@@ -1,10 +1,16 @@
 """The Python side of checker.stet."""
 import operator
+import re
 from fractions import Fraction
+from functools import cache
+
+from stet import Calculation, Line, Number, Operation, Reading, Solution
 
 OPERATIONS = {"+": operator.add, "−": operator.sub, "×": operator.mul, "÷": operator.truediv}
+SIGNS = {"+": Operation.add, "−": Operation.subtract, "×": Operation.multiply, "÷": Operation.divide}
 
 
+@cache
 def number_value(text):
     """Reads a number such as 3, 1/4 or 3 1/4."""
     return sum(Fraction(part) for part in text.split(" "))
@@ -26,6 +32,83 @@ def find_faults(entries):
             if line_value(line) != value:
                 faults.append(f"{entry.question} doesn't equal {line}")
         for answer in entry.mistaken:
-            if Fraction(answer) == value:
+            if number_value(answer) == value:
                 faults.append(f"a mistake gets {entry.question} right, as {answer}")
     return faults
+
+
+def read_back(pages):
+    worksheets, keys = [], []
+    for page in pages.split("\f"):
+        number, is_key, body = parts(r"(?s)Fractions: set -?\d+, worksheet (\d+)(, answer key)?\n\n(.*)", page)
+        if is_key:
+            add_numbered(keys, number, read_key(body))
+        else:
+            add_numbered(worksheets, number, read_worksheet(body))
+    return Reading(worksheets, keys)
+
+
+def read_worksheet(body):
+    name, *rows = re.split(r"\n\n+", body.rstrip("\n"))
+    parts(r"Name: _+", name)
+    questions = []
+    for row in rows:
+        *cells, rest = unstack(row).split("=")
+        parts(r" *", rest)
+        for cell in cells:
+            number, question = parts(r"(\d+)\) (.*)", " ".join(cell.split()))
+            add_numbered(questions, number, read_calculation(question))
+    return questions
+
+
+def unstack(row):
+    """Writes a row of stacked fractions on one line."""
+    above, middle, below = parts(r"(.*)\n(.*)\n(.*)", row)
+    bars = [slice(*bar.span()) for bar in re.finditer("─+", middle)]
+    tops, bottoms = [above[bar].strip() for bar in bars], [below[bar].strip() for bar in bars]
+    if tops != above.split() or bottoms != below.split():
+        raise ValueError(f"a number is out of line with its bar, in {middle!r}")
+    fractions = map("{}/{}".format, tops, bottoms)
+    return re.sub("─+", lambda _: f" {next(fractions)}", middle)
+
+
+def read_key(body):
+    solutions = []
+    for block in body.rstrip("\n").split("\n\n"):
+        heading, *steps = block.split("\n")
+        number, question = parts(r" *(\d+)\) +(.*)", heading)
+        lines = [read_line(*parts(r" += (.*?)  +[a-z ]+", step)) for step in steps]
+        add_numbered(solutions, number, Solution(read_calculation(question), lines))
+    return solutions
+
+
+def read_line(text):
+    if SIGNS.keys() & text:
+        return Line.calculation(read_calculation(text))
+    return Line.number(read_number(text))
+
+
+def read_calculation(text):
+    left, sign, right = parts(r"(.+) ([+−×÷]) (.+)", text)
+    return Calculation(read_number(left), SIGNS[sign], read_number(right))
+
+
+@cache
+def read_number(text):
+    if text.isdecimal():
+        return Number(int(text), 0, 1)
+    whole, top, bottom = parts(r"(?:(\d+) )?(\d+)/(\d+)", text)
+    return Number(int(whole or 0), int(top), int(bottom))
+
+
+def add_numbered(items, number, item):
+    items.append(item)
+    if int(number) != len(items):
+        raise ValueError(f"number {number} is where {len(items)} should be")
+
+
+def parts(pattern, text):
+    match = re.fullmatch(pattern, text)
+    if not match:
+        raise ValueError(f"{text[:80]!r} can't be read")
+    return match.groups()

@@ -1,11 +1,20 @@
-// A second opinion on the values, from Python's fractions module. checker.py answers the port.
+// A second opinion from Python, on the values and on the pages. checker.py answers the port.
 import glue
+import ./numbers { Calculation, Line }
 
 // A question with its worked lines and its mistaken answers, as text, so that what's checked is
 // what the key prints.
 pub data Entry { question: Text, lines: List<Text>, mistaken: List<Text> }
 
+// What the pages say, in the order of their numbers.
+pub data Reading { worksheets: List<List<Calculation>>, keys: List<List<Solution>> }
+pub data Solution { question: Calculation, lines: List<Line> }
+
 pub port Checker {
   // Describes each line that doesn't equal its question, and each mistaken answer that does.
   find_faults(entries: [Entry]) readonly -> List<Text> fails glue.LibraryError
+
+  // Reads the pages as a child or a teacher would, with no knowledge of what they should say. It
+  // fails if they're misnumbered, or if a top or a bottom is out of line with its bar.
+  read_back(pages: Str) readonly -> Reading fails glue.LibraryError
 }

@@ -13,6 +13,9 @@ import ./pack { Pack }
 import ./pages
 import ./skills { Skill }
 
+// No command can get hold of pages that haven't been checked.
+claim never uses pages.render except [Checked.of]
+
 fn main() -> u8 {
   command = cli.read<Command>("worksheets") catch e { return cli.report(e) }
   match command {
@@ -23,12 +26,17 @@ fn main() -> u8 {
 }
 
 fn make(options: Make) -> u8 {
-  claim before print(_) { Checked.of returned _ }
-  claim before Checked.of(pack) { is_as_asked(pack, options) }
+  claim before io.write_stdout(bytes) {
+    any Checked.of(_, _) returned checked { bytes == checked.text.bytes }
+  }
+
+  claim never uses Stdout except [io.write_stdout]
+  claim io.write_stdout.calls.size <= 1
+  claim before Checked.of(pack, _) { is_as_asked(pack, options) }
 
   // The teacher is warned just when the sheets are short, and is told if nothing is printed.
   claim before print(_) {
-    any Checked.of(pack) returned _ {
+    any Checked.of(pack, _) returned _ {
       if pack.difficulties.size < options.questions {
         Log.line called
       } else {
@@ -50,7 +58,7 @@ fn make(options: Make) -> u8 {
     return report(1, "nothing was printed. {shortage(e.qualifying, options.sheets)}")
   }
 
-  checked = Checked.of(pack) catch e {
+  checked = Checked.of(pack, seed) catch e {
     return match e {
       Disagreement(found) => report(3, "nothing was printed, since Python found that {found.fault}")
       glue.LibraryError(error) =>
@@ -65,7 +73,7 @@ fn make(options: Make) -> u8 {
     )
   }
 
-  print(pages.render(checked, seed))
+  print(checked.text)
 }
 
 spec fn is_as_asked(pack: Pack, options: Make) -> Bool {

@@ -68,6 +68,16 @@ test "nothing is printed if Python disagrees" with scenarios {
   })
 }
 
+test "nothing is printed if Python can't read the pages" with scenarios {
+  Checker.read_back.answer_next(glue.LibraryError { message: "number 3 is where 2 should be" })
+  with_tool(() => {
+    expect run_command(borrowing) == refusal(
+      3,
+      "nothing was printed, since Python's check failed: number 3 is where 2 should be",
+    )
+  })
+}
+
 test "a wrong option is refused" with scenarios {
   with_tool(() => {
     expect run_command("make --skills subtract --focus borrow")

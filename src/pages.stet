@@ -1,7 +1,7 @@
 // Lays out the worksheets and their answer keys as plain text.
 import unicode
-import ./checked { Checked }
 import ./numbers { Calculation, Number }
+import ./pack { Pack }
 import ./skills { Skill }
 import ./working { Working }
 
@@ -10,9 +10,9 @@ const per_row = 2
 const column_width = 40
 
 // The keys come last, so that they can be kept back from the class.
-pub fn render(checked: Checked, seed: Int) -> Text {
+pub fn render(pack: Pack, seed: Int) -> Text {
   var worksheets = List<Text>(), keys = List<Text>()
-  for at, sheet in checked.pack.sheets {
+  for at, sheet in pack.sheets {
     title = "Fractions: set {seed}, worksheet {at + 1}"
     worksheets.push("{title}\n\nName: {"_".repeat(30)}\n\n{questions(sheet)}")
     keys.push("{title}, answer key\n\n{answers(sheet)}")

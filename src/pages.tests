@@ -1,5 +1,4 @@
 import ./examples { lesson_of, question }
-import ./pack { Pack }
 
 fn sheet_of(texts: [Str]) -> List<Working> { texts.map(text => Working.of(question(text))) }
 
@@ -35,7 +34,7 @@ test "a key shows each step, and what was done" {
 
 test "each worksheet and each key starts a page" {
   pack = Pack.make(lesson_of([:subtract], :subtract), 2, 3, 7)
-  pages = render(Checked.of(pack), 7).split_text(page_break).list()
+  pages = render(pack, 7).split_text(page_break).list()
   expect pages.map(page => page.lines()[0]) == [
     "Fractions: set 7, worksheet 1",
     "Fractions: set 7, worksheet 2",
