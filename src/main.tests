@@ -78,6 +78,15 @@ test "nothing is printed if Python can't read the pages" with scenarios {
   })
 }
 
+test "output that's lost is reported" with scenarios {
+  Stdout.write_unbuffered.answer_next(:failed(:full))
+  with_tool(() => {
+    result = run_command(borrowing)
+    expect result.exit_code == 3
+      and result.stderr.starts_with("worksheets: the output is incomplete")
+  })
+}
+
 test "a wrong option is refused" with scenarios {
   with_tool(() => {
     expect run_command("make --skills subtract --focus borrow")

@@ -42,3 +42,9 @@ test "each worksheet and each key starts a page" {
     "Fractions: set 7, worksheet 2, answer key",
   ]
 }
+
+test "twenty of the widest questions fit on a page of 80 columns and 60 lines" {
+  sheet = sheet_of(List.filled(20, "9 97/100 − 8 99/100"[..]))
+  lines = questions(sheet).lines().map(line => line.char_count())
+  expect lines.size + 3 <= 60 and lines.all(width => width <= 80)
+}

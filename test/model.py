@@ -7,11 +7,26 @@ import os
 import random
 import re
 import subprocess
-from collections import namedtuple
+from collections import Counter, namedtuple
 from fractions import Fraction
 
 OPERATIONS = {"+": operator.add, "−": operator.sub, "×": operator.mul, "÷": operator.truediv}
 SKILLS = "add subtract multiply divide mixed related unrelated borrow carry improper simplify".split()
+
+EFFORTS = dict(zip(SKILLS, [1, 1, 1, 2, 2, 2, 4, 3, 2, 2, 2]))
+HINTS = {
+    "add": "add",
+    "subtract": "subtract",
+    "multiply": "multiply",
+    "flip the divisor": "divide",
+    "rename one fraction": "related",
+    "rename both fractions": "unrelated",
+    "borrow one whole": "borrow",
+    "take out the wholes": "carry",
+    "write as fractions": "improper",
+    "simplify": "simplify",
+}
+STEP_ORDER = "related unrelated improper borrow divide add subtract multiply carry simplify".split()
 
 
 class Number(namedtuple("Number", "whole top bottom")):
@@ -65,6 +80,12 @@ def needs(a, sign, b):
         "simplify": answer.denominator not in (1, bottom),
     }
     return {skill for skill, is_needed in facts.items() if is_needed}
+
+
+def difficulty(a, sign, b):
+    bottom = working_bottom(a, sign, b)
+    largest = bottom if sign in "+−" else max(bottom, value((a, sign, b)) * bottom)
+    return sum(EFFORTS[skill] for skill in needs(a, sign, b)) + sum(largest > size for size in (4, 6, 10, 16, 30))
 
 
 def mistaken_answers(a, sign, b):
@@ -153,19 +174,22 @@ def read_key(page):
         assert all(value(line) == value(question) for line in lines), block
         (answer,) = lines[-1]
         assert answer.part < 1 and answer.part.denominator == answer.bottom, block
+        hinted = [HINTS[line.split("  ")[-1].strip()] for line in block.split("\n")[1:]]
+        assert hinted == sorted(needs(*question) - {"mixed"}, key=STEP_ORDER.index), block
         questions.append(question)
     return questions
 
 
 def printed_sheets(options):
+    """Returns the sheets, and what the teacher was told."""
     run = subprocess.run([os.environ["PROGRAM"], "make", *options.split()], capture_output=True, encoding="utf-8")
     if run.returncode == 1 and run.stdout == "" and "nothing was printed" in run.stderr:
-        return []
+        return [], run.stderr
     assert run.returncode == 0, (options, run.stderr)
     pages = run.stdout.split("\f")
     sheets = [[*map(unordered, read_worksheet(page))] for page in pages[: len(pages) // 2]]
     assert [*map(read_worksheet, pages[: len(sheets)])] == [*map(read_key, pages[len(sheets) :])], options
-    return sheets
+    return sheets, run.stderr
 
 
 def check_lesson(fair, skills, focus, options):
@@ -177,14 +201,26 @@ def check_lesson(fair, skills, focus, options):
     options += f" --skills {','.join(skills)} --focus {focus}"
 
     # One endless sheet has each qualifying question once, and nothing else.
-    everything = sum(printed_sheets(f"{options} --sheets 1 --questions 1000000"), [])
+    everything = sum(printed_sheets(f"{options} --sheets 1 --questions 1000000")[0], [])
     assert sorted(everything) == sorted(expected), (options, list(set(everything) ^ expected)[:5])
 
-    sheets = printed_sheets(options)
+    sheets, message = printed_sheets(options)
     dealt = sum(sheets, [])
     assert len(set(dealt)) == len(dealt) and set(dealt) <= expected, options
     if len(expected) >= 100:
         assert [len(sheet) for sheet in sheets] == [20, 20, 20], options
+
+    # The three sheets match, run from easy to hard, and are as long as that allows.
+    length = min(20, sum(count // 3 for count in Counter(difficulty(*question) for question in expected).values()))
+    assert [len(sheet) for sheet in sheets] == ([length] * 3 if length else []), options
+    scores = [[difficulty(*question) for question in sheet] for sheet in sheets]
+    assert all(each == sorted(scores[0]) for each in scores), options
+
+    if length == 20:
+        assert message == "", (options, message)
+    else:
+        assert (f"each sheet has {length} question" if length else "nothing was printed") in message, (options, message)
+        assert (f"Only {len(expected)} question" if expected else "No question") in message, (options, message)
 
 
 def main():
