@@ -9,6 +9,7 @@ import re
 import subprocess
 from collections import Counter, namedtuple
 from fractions import Fraction
+from functools import cache
 
 OPERATIONS = {"+": operator.add, "−": operator.sub, "×": operator.mul, "÷": operator.truediv}
 SKILLS = "add subtract multiply divide mixed related unrelated borrow carry improper simplify".split()
@@ -41,12 +42,14 @@ def read_number(text):
     return Number(int(whole or 0), int(top or 0), int(bottom or 1))
 
 
+@cache
 def read_line(text):
     """Returns (number,) or (number, sign, number)."""
     parts = re.split(r" ([+−×÷]) ", text)
     return tuple(part if part in OPERATIONS else read_number(part) for part in parts)
 
 
+@cache
 def value(line):
     return line[0].value if len(line) == 1 else OPERATIONS[line[1]](line[0].value, line[2].value)
 
@@ -62,6 +65,7 @@ def working_bottom(a, sign, b):
     return a.bottom * (b.bottom if sign == "×" else b.improper_top)
 
 
+@cache
 def needs(a, sign, b):
     answer, is_sum = value((a, sign, b)), sign in "+−"
     bottom = working_bottom(a, sign, b)
@@ -82,6 +86,7 @@ def needs(a, sign, b):
     return {skill for skill, is_needed in facts.items() if is_needed}
 
 
+@cache
 def difficulty(a, sign, b):
     bottom = working_bottom(a, sign, b)
     largest = bottom if sign in "+−" else max(bottom, value((a, sign, b)) * bottom)
