@@ -198,14 +198,7 @@ fn with_wholes(pair: Calculation, max_whole: Size) -> List<Question> {
 
   var questions = List<Question>()
   for left_whole in 0..max_whole + 1 {
-    invariant questions.all_distinct(question => question)
-    invariant every question: Question {
-      questions.has(question)
-        == (is_built_on(pair, question, max_whole) and question.left.whole < left_whole)
-    }
-
     for right_whole in 0..max_whole + 1 {
-      invariant questions.all_distinct(question => question)
       invariant every question: Question {
         questions.has(question)
           == (is_built_on(pair, question, max_whole)

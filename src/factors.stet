@@ -26,7 +26,6 @@ pub proof fn lowest_common_multiple_is_symmetric(a: Int, b: Int) {
   claim lowest_common_multiple(a, b) == lowest_common_multiple(b, a)
 
   no_common_multiple_is_lower(a, b, lowest_common_multiple(b, a))
-  no_common_multiple_is_lower(b, a, lowest_common_multiple(a, b))
 }
 
 pub proof fn no_common_multiple_is_lower(a: Int, b: Int, n: Int) {
@@ -34,7 +33,6 @@ pub proof fn no_common_multiple_is_lower(a: Int, b: Int, n: Int) {
   claim n >= lowest_common_multiple(a, b)
 
   spec factor = greatest_common_factor(a, b)
-  prove n * a == (n / b) * (a * b) and n * b == (n / a) * (a * b)
   spec times = multiple_of_factor(a, b, n / b, n / a)
   euclid_keeps_multiples(a, b, n, a * b, n / b, n / a)
   prove times >= 1

@@ -20,18 +20,6 @@ pub spec fn leads_to(mistake: Mistake, question: Calculation, value: Value) -> B
 pub proof fn any_form_is_right(mistake: Mistake, question: Calculation, value: Value) {
   require equal(value, of_calculation(question))
   claim leads_to(mistake, question, value) == gets_right(mistake, question)
-
-  prove every answer in answers(mistake, question) {
-    equal(answer, value) == equal(answer, of_calculation(question))
-  } by {
-    if equal(answer, value) {
-      values.equal_is_transitive(answer, value, of_calculation(question))
-    }
-
-    if equal(answer, of_calculation(question)) {
-      values.equal_is_transitive(answer, of_calculation(question), value)
-    }
-  }
 }
 
 pub spec fn answers(mistake: Mistake, question: Calculation) -> [Value] {
@@ -199,7 +187,6 @@ pub proof fn repeats_are_equally_lucky(a: Calculation, b: Calculation) {
   claim is_lucky(a) == is_lucky(b)
 
   if a != b {
-    values.turning_keeps_answer(a)
     prove every mistake: Mistake { gets_right(mistake, a) == gets_right(mistake, b) } by {
       turning_keeps_luck(mistake, a)
     }

@@ -79,11 +79,6 @@ pub fn Pack.make(lesson: Lesson, sheet_count: Count, wanted: Count, seed: Int) -
   var pool = Pool.gather(lesson, keep, edit rng)
   qualifying = pool.counts().sum()
   difficulties = plan(pool, sheet_count, wanted)
-  prove if difficulties.size < wanted {
-    every working: Working {
-      if could_set(lesson, working) { pool.holds(working.question) }
-    }
-  }
 
   if difficulties.is_empty() {
     prove every row: List<Working> { not could_add(row, [], sheet_count, lesson) } by {
@@ -159,17 +154,6 @@ fn deal(edit pool: Pool, difficulties: [Int], sheet_count: Count) -> List<List<W
       pool.left(score).size == (old pool).left(score).size - done * difficulties.count_of(score)
     }
 
-    invariant identical(pool.lesson, old pool.lesson)
-    invariant sheets.size == done and has_no_repeats(sheets)
-    invariant every sheet in sheets { follows(sheet, pool.lesson, difficulties) }
-    invariant every question: Calculation {
-      not (pool.holds(question) and is_dealt(sheets, question))
-    }
-
-    invariant every question: Calculation {
-      (old pool).holds(question) == (pool.holds(question) or is_dealt(sheets, question))
-    }
-
     sheets.push(deal_sheet(edit pool, difficulties))
   }
 
@@ -200,15 +184,9 @@ fn deal_sheet(edit pool: Pool, difficulties: [Int]) -> List<Working> {
       pool.left(other).size == (old pool).left(other).size - difficulties[..done].count_of(other)
     }
 
-    invariant identical(pool.lesson, old pool.lesson)
     invariant follows(sheet, pool.lesson, difficulties[..done])
-    invariant all_differ(sheet)
     invariant every question: Calculation {
       not (pool.holds(question) and has_question(sheet, question))
-    }
-
-    invariant every question: Calculation {
-      (old pool).holds(question) == (pool.holds(question) or has_question(sheet, question))
     }
 
     sheet.push(pool.draw(score) else panic("the pool keeps enough for every sheet"))
@@ -228,7 +206,6 @@ fn spread(room: [Int], wanted: Count) -> List<Int> {
 
   var chosen = List<Int>(), round = 0
   while chosen.size < wanted {
-    invariant round >= 0 and chosen.size <= wanted
     invariant every score: Int { chosen.count_of(score) <= min(room_at(room, score), round) }
     invariant if chosen.size < wanted {
       every score: Int { chosen.count_of(score) == min(room_at(room, score), round) }
@@ -264,10 +241,8 @@ fn evenly_spaced(scores: [Int], count: Int) -> List<Int> {
   var picked = List<Int>()
   spec var passed = 0
   for at in 0..count {
-    invariant picked.size == at and 0 <= passed <= scores.size
     invariant passed <= (2 * at + 1) * scores.size / (2 * count)
     invariant every score: Int { picked.count_of(score) <= scores[..passed].count_of(score) }
-    invariant if count == scores.size { picked == scores[..at] }
 
     position = (2 * at + 1) * scores.size / (2 * count)
     prove every score: Int {

@@ -134,7 +134,6 @@ fn Pool.offer_all(edit self, questions: [Question], keep: Int, edit rng: Rng) {
       }
     }
 
-    invariant identical(@lesson, old @lesson)
     invariant every held: Calculation {
       if is_in_order(held) and @holds(held) {
         (old self).holds(held) or questions[..done].any(offered => offered == held)
