@@ -239,7 +239,7 @@ fn evenly_spaced(scores: [Int], count: Int) -> List<Int> {
   claim if count == scores.size { result == scores }
 
   var picked = List<Int>()
-  spec var passed = 0
+  spec var passed = 0  // Each pick is past the one before, so no score is picked twice.
   for at in 0..count {
     invariant passed <= (2 * at + 1) * scores.size / (2 * count)
     invariant every score: Int { picked.count_of(score) <= scores[..passed].count_of(score) }

@@ -1,4 +1,6 @@
 // A random sample of the questions that qualify for a lesson, sorted by difficulty.
+part proofs/pool
+
 import random { Rng }
 import ./candidates { is_candidate, is_in_order, is_wanted, opening_of }
 import ./difficulty
@@ -34,19 +36,24 @@ pub spec fn Pool.holds(self, question: Calculation) -> Bool {
   any level in @levels { has_question(level.kept, question) }
 }
 
+// The question is here, unless there are enough others of its difficulty.
+pub spec fn Pool.covers(self, working: Working, keep: Int) -> Bool {
+  @holds(working.question) or @left(difficulty.of(working)).size >= keep
+}
+
 pub spec fn all_differ(workings: [Working]) -> Bool {
   every at, working in workings {
     every earlier in 0..at { not workings[earlier].question.repeats(working.question) }
   }
 }
 
-// The question is here, unless there are enough others of its difficulty.
-pub spec fn Pool.covers(self, working: Working, keep: Int) -> Bool {
-  @holds(working.question) or @left(difficulty.of(working)).size >= keep
-}
-
 pub spec fn has_question(workings: [Working], question: Calculation) -> Bool {
   any working in workings { working.question.repeats(question) }
+}
+
+// The order that the search has this question in.
+spec fn in_order(question: Calculation) -> Calculation {
+  if is_in_order(question) { question } else { question.turned() }
 }
 
 // Tries every candidate, so that a sheet is never short while a question is left to be found.
@@ -56,6 +63,7 @@ pub fn Pool.gather(lesson: Lesson, keep_per_level: Int, edit rng: Rng) -> Pool {
     if could_set(lesson, working) { result.covers(working, keep_per_level) }
   }
 
+  proof nothing_is_overlooked(lesson)
   var pool = Pool { lesson, levels: [] }
   openings = candidates.openings(lesson)
   for done, opening in openings {
@@ -73,35 +81,10 @@ pub fn Pool.gather(lesson: Lesson, keep_per_level: Int, edit rng: Rng) -> Pool {
       }
     }
 
-    prove every working: Working {
-      if could_set(lesson, working) { is_wanted(in_order(working.question), lesson) }
-    } by {
-      is_searched_for(lesson, working)
-    }
-
     pool.offer_all(candidates.starting_with(opening, lesson), keep_per_level, edit rng)
   }
 
-  prove every working: Working {
-    if could_set(lesson, working) { is_wanted(in_order(working.question), lesson) }
-  } by {
-    is_searched_for(lesson, working)
-  }
-
   pool
-}
-
-spec fn in_order(question: Calculation) -> Calculation {
-  if is_in_order(question) { question } else { question.turned() }
-}
-
-proof fn is_searched_for(lesson: Lesson, working: Working) {
-  require could_set(lesson, working)
-  claim is_wanted(in_order(working.question), lesson)
-
-  denominators_go_by_the_question(lesson, working)
-  prove working.needs(candidates.skill_of(working.question.operation))
-  if not is_in_order(working.question) { values.turning_keeps_answer(working.question) }
 }
 
 fn Pool.offer_all(edit self, questions: [Question], keep: Int, edit rng: Rng) {
@@ -171,24 +154,7 @@ fn Pool.offer(edit self, take working: Working, keep: Int, edit rng: Rng) {
     }
   }
 
-  prove every other: Working {
-    if working.question.repeats(other.question) {
-      @lesson.qualifies(working) == @lesson.qualifies(other)
-        and difficulty.of(working) == difficulty.of(other)
-    }
-  } by {
-    repeats_qualify_together(@lesson, working, other)
-    difficulty.repeats_are_equally_hard(working, other)
-  }
-
-  prove every one: Working {
-    every other: Working {
-      if one.question.repeats(other.question) { difficulty.of(one) == difficulty.of(other) }
-    }
-  } by {
-    if one.question.repeats(other.question) { difficulty.repeats_are_equally_hard(one, other) }
-  }
-
+  proof repeats_are_alike(@lesson)
   if not @lesson.admits(working) { return }
   score = difficulty.of(working)
   @levels.grow_to(score + 1, Level {})
@@ -245,45 +211,4 @@ pub fn Pool.draw(edit self, score: Int) -> Working? {
   proof question_has_one_level(self)
   edit level = try @levels.get(score)
   level.kept.pop()
-}
-
-// A row of different questions that are all here is no longer than what's left of their difficulty.
-pub proof fn row_fits_level(pool: Pool, row: [Working], score: Int) {
-  require all_differ(row)
-  require every working in row {
-    pool.holds(working.question) and difficulty.of(working) == score
-  }
-
-  claim row.size <= pool.left(score).size
-
-  spec keys = pool.left(score).map(working => in_order(working.question))
-  prove every working in row { has_question(pool.left(score), working.question) } by {
-    prove every other: Working {
-      if other.question.repeats(working.question) { difficulty.of(other) == score }
-    } by {
-      difficulty.repeats_are_equally_hard(other, working)
-    }
-  }
-
-  pigeonhole(row, working => in_order(working.question), keys)
-}
-
-proof fn question_has_one_level(pool: Pool) {
-  claim every score, level in pool.levels {
-    every working in level.kept {
-      every other_score, other_level in pool.levels {
-        every other in other_level.kept {
-          if working.question.repeats(other.question) { score == other_score }
-        }
-      }
-    }
-  }
-
-  prove every one: Working {
-    every other: Working {
-      if one.question.repeats(other.question) { difficulty.of(one) == difficulty.of(other) }
-    }
-  } by {
-    if one.question.repeats(other.question) { difficulty.repeats_are_equally_hard(one, other) }
-  }
 }
