@@ -1,4 +1,5 @@
 // Numbers and calculations as a child writes them, so 2/4 and 1/2 are different here.
+import ./values
 
 pub type Bottom = Int where it >= 1
 
@@ -58,6 +59,15 @@ pub spec fn Calculation.turned(self) -> Calculation {
 pub type Question = Calculation where is_question(it)
 
 fn is_question(calculation: Calculation) -> Bool {
+  // The other claims are about every Question, so they'd miss one that's wrongly refused here.
+  claim result
+    == (values.of_calculation(calculation).top > 0
+      and every number in [calculation.left, calculation.right] {
+        values.of_number(number).top > 0
+          and number.top < number.bottom
+          and (number.top > 0 or number.bottom == 1)
+      })
+
   Calculation { left, operation, right } = calculation
   is_operand(left) and is_operand(right) and (operation != :subtract or left.is_above(right))
 }
