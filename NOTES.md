@@ -11,7 +11,7 @@
 3. No listed mistake gets a question right.
 4. No question appears twice. If too few qualify, the sheets are shorter, and I'm told.
 5. The worksheets match in difficulty, question for question, and each runs from easy to hard.
-6. Nothing is printed unless Python's fractions module agrees with the values.
+6. Nothing is printed unless Python's fractions module agrees with the values, and the pages read back as the questions and lines that were worked.
 
 ## Other rules
 - A question has two numbers above zero, at least one fraction, and an answer above zero. Its fractions are proper.

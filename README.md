@@ -29,15 +29,28 @@ If too few questions qualify, the sheets are shorter, and a message on standard 
 Every candidate is tried. That takes about a tenth of a second with the default denominators, and about 25 seconds with every skill and `--denominators 2-100`.
 
 ## How far you can rely on it
-**Proved,** for the questions that are handed to the page layout:
+**Proved,** from the options once they've been read, as far as the questions and lines that are handed to the page layout:
 - Every line of a worked answer equals the question exactly, and the last is a number in lowest terms with no whole left in its fraction.
-- Every question needs the emphasized skill, and none that you didn't choose. The skills are the ones that the question's own numbers call for. The exception is `simplify`, which goes by the label on a step, and that labeling is only tested.
-- No line has a denominator that you didn't allow, apart from 1.
-- None of the answers worked out for a listed mistake equals the right one. That those are the answers a child would get is only tested.
-- Each question has the same difficulty score as the one in its place on the other sheets, and the scores never fall along a sheet. The scoring itself is a judgment, with a few tests.
+- Every question needs the emphasized skill, and none that you didn't choose. The skills are the ones that the question's own numbers call for. A sum or a difference is worked in the lowest common denominator, and a fraction is reduced only on a `simplify` step.
+- No line has a denominator that you didn't allow, apart from 1, and no question has a whole number above `--max-whole`.
+- No listed mistake gets a question right. The methods are written out a second time, for the proof, in src/luck.stet, and the program finds just the answers that they give. Whether children make those mistakes in that way is a judgment.
+- No question appears twice in a run, even as a sum or a product that's turned around.
+- Each question has the same difficulty score as the one in its place on the other sheets, and the scores never fall along a sheet.
+- You get the number of sheets that you asked for, with no more questions than you asked for. They're shorter, or there are none, only if no difficulty has another qualifying question for each sheet. That counts every question that the rules in NOTES.md allow.
+- Before sheets are printed, a message goes to standard error if they're short, and not otherwise. There's also one whenever `make` gives up. What the messages say is only tested.
 
-**Checked on every run,** and nothing is printed otherwise:
-- Python's fractions module reads each line as the key prints it, and finds that it equals the question and that no mistaken answer does.
-- No question appears twice.
+The proofs are about runs that finish. They don't rule out a crash, as from running out of memory.
 
-**Only tested:** that a sheet is as long as it can be, reading the options, and the layout. test/model.py compares what the program prints with a separate model in Python, for 132 lessons.
+**Checked on every run,** by Python, whose code is only tested:
+- The fractions module finds that each line of a key equals the question, and that no mistaken answer does. It's given the mistaken answers, and doesn't work them out.
+- Python reads the finished pages back, stacked fractions included. Each question has to be the one that the proofs cover, under the same number on the worksheet and on its key, and the key has to have exactly its lines.
+
+It's proved that `make` prints the pages that passed both checks, and nothing else.
+
+**Only tested:**
+- Reading the options, and that a set number prints the same set again.
+- The scoring of difficulty, which is a judgment, and that a sheet draws evenly on the scores and fairly on the questions.
+- The order of the steps before the answer, the hints beside them, and the spacing of the pages.
+- The wording of the messages, and their count of the questions that qualify.
+
+test/model.py compares what the program prints with a separate model in Python, for 132 lessons.
