@@ -40,9 +40,7 @@ fn Lesson.allows(self, number: Number) -> Bool {
 }
 
 pub spec fn Lesson.qualifies(self, working: Working) -> Bool {
-  @keeps_to_skills(working)
-    and @keeps_to_denominators(working)
-    and not luck.is_lucky(working.question)
+  @keeps_to_skills(working) and @keeps_to_denominators(working) and not luck.has_lucky_line(working)
 }
 
 spec fn Lesson.keeps_to_skills(self, working: Working) -> Bool {

@@ -3,6 +3,13 @@
 import ./mistakes { Mistake }
 import ./numbers { Calculation, Number, Operation, Question }
 import ./values { Value, equal, of_calculation, of_number, unsimplified }
+import ./working { Working }
+
+// A child may slip at the start, or on any later line that has something left to calculate.
+pub spec fn has_lucky_line(working: Working) -> Bool {
+  is_lucky(working.question)
+    or any step in working.steps { step.line is :calculation(line) and is_lucky(line) }
+}
 
 pub spec fn is_lucky(question: Calculation) -> Bool {
   any mistake: Mistake { gets_right(mistake, question) }
@@ -122,7 +129,7 @@ pub spec fn product_answers(mistake: Mistake, question: Calculation) -> [Value] 
       times_or_over(fraction_alone(left), operation, fraction_alone(right)),
     ]
     :ten_carried => by_carrying_ten(0, of_calculation(question))
-    :bottom_kept if left.top > 0 and right.top > 0 and left.bottom == right.bottom => {
+    :bottom_kept if left.bottom > 1 and left.bottom == right.bottom => {
       tops = times_or_over(whole(first.top), operation, whole(second.top))
       [times_or_over(tops, :divide, whole(left.bottom))]
     }

@@ -173,7 +173,7 @@ fn mixed(whole: Int, top: Int, bottom: Bottom) -> Attempt {
 
 // Whether a listed mistake leads to the question's answer, in lowest terms or not.
 pub fn is_lucky(working: Working) -> Bool {
-  claim result == luck.is_lucky(working.question)
+  claim result == luck.has_lucky_line(working)
 
   prove every mistake: Mistake {
     luck.gets_right(mistake, working.question)

@@ -109,7 +109,7 @@ def mistaken_answers(a, sign, b):
         if a.is_mixed or b.is_mixed:
             yield operation(a.part or x, b.part or y)
             yield operation(Fraction(a.whole + a.top, a.bottom), Fraction(b.whole + b.top, b.bottom))
-        if a.bottom == b.bottom:
+        if a.bottom == b.bottom > 1:
             yield operation(Fraction(a.improper_top), b.improper_top) / a.bottom
         if sign == "×" and a.is_mixed and b.is_mixed:
             yield a.whole * b.whole + a.part * b.part
@@ -134,6 +134,28 @@ def mistaken_answers(a, sign, b):
         yield from (wholes + gap, wholes - 1 + gap, wholes + 1 - gap, wholes - 1 + ten, wholes - 1 + abs(ten))
 
 
+def calculations(a, sign, b):
+    """The question, and each later line that still has a sign."""
+    yield a, sign, b
+    if sign in "+−":
+        bottom = working_bottom(a, sign, b)
+        a, b = (Number(number.whole, int(number.part * bottom), bottom) for number in (a, b))
+        if a.top and b.top:
+            yield a, sign, b
+        if sign == "−" and a.top < b.top:
+            yield Number(a.whole - 1, a.top + bottom, bottom), sign, b
+    else:
+        a, b = (Number(0, number.improper_top, number.bottom) for number in (a, b))
+        yield a, sign, b
+        if sign == "÷":
+            yield a, "×", Number(0, b.bottom, b.top)
+
+
+@cache
+def is_lucky(line):
+    return value(line) in mistaken_answers(*line)
+
+
 def is_candidate(a, sign, b):
     is_lowest = all(number.part.denominator == number.bottom for number in (a, b))
     return (
@@ -155,7 +177,7 @@ def fair_questions(denominators, max_whole):
         _, sign, b = question
         bottoms = {working_bottom(*question), value(question).denominator, b.improper_top if sign == "÷" else 1}
         if bottoms <= {1, *denominators} and is_candidate(*question):
-            if value(question) not in mistaken_answers(*question):
+            if not any(map(is_lucky, calculations(*question))):
                 fair[unordered(question)] = needs(*question)
     return fair
 
@@ -177,6 +199,7 @@ def read_key(page):
     for block in page.strip().split("\n\n")[1:]:
         question, *lines = [read_line(text) for text in re.findall(r"[)=] +(.*?)(?:  |$)", block, re.M)]
         assert all(value(line) == value(question) for line in lines), block
+        assert not any(is_lucky(line) for line in [question, *lines] if len(line) == 3), block
         (answer,) = lines[-1]
         assert answer.part < 1 and answer.part.denominator == answer.bottom, block
         hinted = [HINTS[line.split("  ")[-1].strip()] for line in block.split("\n")[1:]]
