@@ -99,7 +99,8 @@ fn without_idle_bottom(number: Number) -> Number {
 }
 
 fn entry_for(working: Working) -> Entry {
-  attempts = Mistake.all.flat_map(mistake => mistake.attempts(working.question))
+  attempts =
+    working.calculations().flat_map(line => Mistake.all.flat_map(mistake => mistake.attempts(line)))
   Entry {
     question: "{working.question}",
     lines: working.steps.map(step => "{step.line}"),

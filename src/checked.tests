@@ -32,6 +32,11 @@ test "Python finds a lucky question" {
     == ["a mistake gets 5 − 1/2 right, as 9/2"]
 }
 
+test "Python finds a question that's lucky on a later line" {
+  expect Checker.find_faults([entry_for(Working.of(question("7 − 6 3/4")))])
+    == ["a mistake gets 7 − 6 3/4 right, as 1/4"]
+}
+
 test "a line that isn't a number is an error" {
   entry = Entry { question: "1 − 2/3", lines: [each("", "1/0", "1 − ")], mistaken: [] }
   expect Checker.find_faults([entry]) fails glue.LibraryError { .. }

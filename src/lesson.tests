@@ -35,7 +35,7 @@ test "a question is left out if ignoring the wholes gets it right after borrowin
 test "a question is left out if another operation gets it right after flipping" {
   dividing = lesson_of(Skill.all, :divide)
   expect not dividing.sets(each("1/3 ÷ 2", "3 ÷ 2/3"))  // 1/2 − 1/3, 3/1 + 3/2
-  expect dividing.sets("1/3 ÷ 4")
+  expect dividing.sets("1/2 ÷ 4")
 
   // 2/1 × 3/1 keeps its bottom, but that's the right method.
   expect dividing.sets("2 ÷ 1/3")

@@ -1,7 +1,7 @@
 // The mistaken methods, and the answers that they give. Each is one slip, with the rest done right.
 import ./luck
-import ./numbers { Bottom, Calculation, Number, Operation, Question }
-import ./values { Value, of_number }
+import ./numbers { Bottom, Calculation, Number, Operation }
+import ./values { Value, equal, of_calculation, of_number }
 import ./working { Working, common_bottom }
 
 pub table Mistake     | description: Str {
@@ -32,27 +32,27 @@ spec fn are(attempts: [Attempt], answers: [Value]) -> Bool {
   }
 }
 
-// Returns each answer that the mistake may lead to, or none if the question gives no chance of it.
-pub fn Mistake.attempts(self, question: Question) -> List<Attempt> {
-  claim are(result, luck.answers(self, question))
+// Returns each answer that the mistake may lead to, or none if the line gives no chance of it.
+pub fn Mistake.attempts(self, line: Calculation) -> List<Attempt> {
+  claim are(result, luck.answers(self, line))
 
-  if self == :wrong_operation { return with_other_operations(question) }
+  if self == :wrong_operation { return with_other_operations(line) }
 
-  match question.operation {
-    :add | :subtract => @sum_attempts(question)
-    :multiply | :divide => @product_attempts(question)
+  match line.operation {
+    :add | :subtract => @sum_attempts(line)
+    :multiply | :divide => @product_attempts(line)
   }
 }
 
-fn Mistake.sum_attempts(self, question: Question) -> List<Attempt> {
-  require question.operation is :add | :subtract
-  claim are(result, luck.sum_answers(self, question))
+fn Mistake.sum_attempts(self, line: Calculation) -> List<Attempt> {
+  require line.operation is :add | :subtract
+  claim are(result, luck.sum_answers(self, line))
 
-  Calculation { left, operation, right } = question
+  Calculation { left, operation, right } = line
   two_fractions = left.has_fraction() and right.has_fraction()
   unlike = two_fractions and left.bottom != right.bottom
 
-  // The question as it's rightly renamed.
+  // The line as it's rightly renamed.
   bottom = common_bottom(left.bottom, right.bottom)
   left_top = left.top * (bottom / left.bottom)
   right_top = right.top * (bottom / right.bottom)
@@ -80,7 +80,8 @@ fn Mistake.sum_attempts(self, question: Question) -> List<Attempt> {
       finished(operation, 0, left_top, right_top, bottom)
     :smaller_from_larger if borrows => [mixed(wholes, right_top - left_top, bottom)]
     :borrowed_and_turned if borrows => [mixed(wholes - 1, right_top - left_top, bottom)]
-    :whole_not_reduced if borrows => [mixed(wholes, left_top + bottom - right_top, bottom)]
+    :whole_not_reduced if borrows =>
+      finished(operation, wholes, left_top + bottom, right_top, bottom)
     :ten_borrowed if borrows => finished(operation, wholes - 1, left_top + 10, right_top, bottom)
     :ten_carried if operation == :add => with_ten_carried(wholes, left_top + right_top, bottom)
     else => []
@@ -101,13 +102,13 @@ fn finished(
   [mixed(wholes, first - second, bottom), mixed(wholes, second - first, bottom)]
 }
 
-fn Mistake.product_attempts(self, question: Question) -> List<Attempt> {
-  require question.operation is :multiply | :divide
-  claim are(result, luck.product_answers(self, question))
+fn Mistake.product_attempts(self, line: Calculation) -> List<Attempt> {
+  require line.operation is :multiply | :divide
+  claim are(result, luck.product_answers(self, line))
 
-  Calculation { left, operation, right } = question
+  Calculation { left, operation, right } = line
   has_mixed = left.is_mixed() or right.is_mixed()
-  like = left.has_fraction() and right.has_fraction() and left.bottom == right.bottom
+  like = left.bottom > 1 and left.bottom == right.bottom  // A bottom of 1 is rightly kept.
   (first, second) = (improper(left), improper(right))
 
   match self {
@@ -127,13 +128,13 @@ fn Mistake.product_attempts(self, question: Question) -> List<Attempt> {
 }
 
 // A child may subtract or divide the numbers in either order.
-fn with_other_operations(question: Question) -> List<Attempt> {
-  claim are(result, luck.by_other_operations(question))
+fn with_other_operations(line: Calculation) -> List<Attempt> {
+  claim are(result, luck.by_other_operations(line))
 
-  (first, second) = (improper(question.left), improper(question.right))
+  (first, second) = (improper(line.left), improper(line.right))
   (first_top, second_top) = (first.top * second.bottom, second.top * first.bottom)
   bottom = first.bottom * second.bottom
-  Operation.all.filter(other => other != question.operation).flat_map(other => {
+  Operation.all.filter(other => other != line.operation).flat_map(other => {
     attempts: List<Attempt> = match other {
       :add => [Attempt { top: first_top + second_top, bottom }]
       :subtract => [Attempt { top: (first_top - second_top).abs(), bottom }]
@@ -171,23 +172,29 @@ fn mixed(whole: Int, top: Int, bottom: Bottom) -> Attempt {
   Attempt { top: whole * bottom + top, bottom }
 }
 
-// Whether a listed mistake leads to the question's answer, in lowest terms or not.
+// Whether a listed mistake, on any line, leads to the answer, in lowest terms or not.
 pub fn is_lucky(working: Working) -> Bool {
   claim result == luck.has_lucky_line(working)
 
-  prove every mistake: Mistake {
-    luck.gets_right(mistake, working.question)
-      == luck.leads_to(mistake, working.question, of_number(working.answer))
-  } by {
-    luck.any_form_is_right(mistake, working.question, of_number(working.answer))
-  }
-
-  Mistake.all.any(mistake => mistake.gives(working.question, working.answer))
+  working.calculations().any(line => is_lucky_on(line, working.answer))
 }
 
-fn Mistake.gives(self, question: Question, answer: Number) -> Bool {
-  claim result == luck.leads_to(self, question, of_number(answer))
+fn is_lucky_on(line: Calculation, answer: Number) -> Bool {
+  proved require equal(of_number(answer), of_calculation(line))
+  claim result == luck.is_lucky(line)
 
-  @attempts(question)
+  prove every mistake: Mistake {
+    luck.gets_right(mistake, line) == luck.leads_to(mistake, line, of_number(answer))
+  } by {
+    luck.any_form_is_right(mistake, line, of_number(answer))
+  }
+
+  Mistake.all.any(mistake => mistake.gives(line, answer))
+}
+
+fn Mistake.gives(self, line: Calculation, answer: Number) -> Bool {
+  claim result == luck.leads_to(self, line, of_number(answer))
+
+  @attempts(line)
     .any(attempt => attempt.top * answer.bottom == answer.improper_top() * attempt.bottom)
 }

@@ -103,6 +103,16 @@ pub fn Working.needs(self, skill: Skill) -> Bool {
   @steps.any(step => step.skill == skill)
 }
 
+// The question, and each later line that has something left to calculate.
+pub fn Working.calculations(self) -> List<Calculation> {
+  var lines: List<Calculation> = [@question]
+  for step in @steps {
+    if step.line is :calculation(line) { lines.push(line) }
+  }
+
+  lines
+}
+
 // Returns the steps as far as the first answer, and that answer.
 fn add_or_subtract(question: Question) -> (List<Step>, Number) {
   require question.operation is :add | :subtract
