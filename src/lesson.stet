@@ -124,7 +124,7 @@ pub proof fn repeats_qualify_together(lesson: Lesson, a: Working, b: Working) {
   claim lesson.qualifies(a) == lesson.qualifies(b)
 
   skills.repeats_take_the_same_skills(a.question, b.question)
-  luck.repeats_are_equally_lucky(a.question, b.question)
+  luck.repeats_have_the_same_luck(a, b)
   denominators_go_by_the_question(lesson, a)
   denominators_go_by_the_question(lesson, b)
   if a.question != b.question { values.turning_keeps_answer(a.question) }

@@ -3,7 +3,7 @@
 import ./mistakes { Mistake }
 import ./numbers { Calculation, Number, Operation, Question }
 import ./values { Value, equal, of_calculation, of_number, unsimplified }
-import ./working { Working }
+import ./working { Working, repeats_have_the_same_lines }
 
 // A child may slip at the start, or on any later line that has something left to calculate.
 pub spec fn has_lucky_line(working: Working) -> Bool {
@@ -189,7 +189,22 @@ spec fn times_or_over(a: Value, operation: Operation, b: Value) -> Value {
   Value { top: a.top * factor.top, bottom: a.bottom * factor.bottom }
 }
 
-pub proof fn repeats_are_equally_lucky(a: Calculation, b: Calculation) {
+pub proof fn repeats_have_the_same_luck(a: Working, b: Working) {
+  require a.question.repeats(b.question)
+  claim has_lucky_line(a) == has_lucky_line(b)
+
+  repeats_have_the_same_lines(a, b)
+  repeats_have_the_same_lines(b, a)
+  prove every one: Calculation {
+    every other: Calculation {
+      if one.repeats(other) { is_lucky(one) == is_lucky(other) }
+    }
+  } by {
+    if one.repeats(other) { repeats_are_equally_lucky(one, other) }
+  }
+}
+
+proof fn repeats_are_equally_lucky(a: Calculation, b: Calculation) {
   require a.repeats(b)
   claim is_lucky(a) == is_lucky(b)
 

@@ -27,7 +27,7 @@ pub type Working {
     }
   }
 
-  // A denominator changes only as its step's label says, so only `simplify` reduces a fraction.
+  // A line changes only as its step's label says, so only `simplify` reduces a fraction.
   claim every step in @steps { fits_label(step, @question) }
 
 spec fn all_equal(steps: [Step], question: Calculation) -> Bool {
@@ -39,22 +39,35 @@ pub spec fn fits_label(step: Step, question: Calculation) -> Bool {
   (first, second) = (of_number(question.left), of_number(question.right))
   match step.skill {
     :related | :unrelated | :borrow => step.line is :calculation(line)
+      and line.operation == question.operation
       and line.left.top > 0
-      and line.left.bottom == answer.bottom
-      and line.right.bottom == answer.bottom
+      and is_renamed(line.left, question.left, answer.bottom, Int(step.skill == :borrow))
+      and is_renamed(line.right, question.right, answer.bottom, 0)
     :improper => step.line is :calculation(line)
-      and of_number(line.left) == first
-      and of_number(line.right) == second
+      and line.operation == question.operation
+      and is_fraction(line.left, first.top, first.bottom)
+      and is_fraction(line.right, second.top, second.bottom)
     :divide => step.line is :calculation(line)
-      and of_number(line.left) == first
-      and line.right.top == second.bottom
-      and line.right.bottom == second.top
+      and line.operation == :multiply
+      and is_fraction(line.left, first.top, first.bottom)
+      and is_fraction(line.right, second.bottom, second.top)
     :add | :subtract | :carry => step.line is :number(number) and of_number(number) == answer
     :multiply => step.line is :number(number) and of_number(number) == answer and number.whole == 0
     :simplify =>
       step.line is :number(number) and number.top > 0 and number.bottom == lowest_bottom(answer)
     :mixed => false
   }
+}
+
+// Whether it's the question's number over this bottom, with this many wholes borrowed.
+spec fn is_renamed(written: Number, number: Number, bottom: Int, borrowed: Int) -> Bool {
+  written.whole == number.whole - borrowed
+    and written.top == number.top * (bottom / number.bottom) + borrowed * bottom
+    and written.bottom == bottom
+}
+
+spec fn is_fraction(written: Number, top: Int, bottom: Int) -> Bool {
+  written.whole == 0 and written.top == top and written.bottom == bottom
 }
 
 // The steps before any carrying or simplifying have just the skills that the question takes.
@@ -105,8 +118,17 @@ pub fn Working.needs(self, skill: Skill) -> Bool {
 
 // The question, and each later line that has something left to calculate.
 pub fn Working.calculations(self) -> List<Calculation> {
+  claim every line: Calculation {
+    result.has(line) == (line == @question or @steps.any(step => step.line == :calculation(line)))
+  }
+
   var lines: List<Calculation> = [@question]
-  for step in @steps {
+  for done, step in @steps {
+    invariant every line: Calculation {
+      lines.has(line)
+        == (line == @question or @steps[..done].any(earlier => earlier.line == :calculation(line)))
+    }
+
     if step.line is :calculation(line) { lines.push(line) }
   }
 
@@ -280,6 +302,27 @@ fn simplified(number: Number) -> Number {
   prove number.top == (top / left_over) * (left_over * factor)
   prove number.top % (left_over * factor) == 0 and number.bottom % (left_over * factor) == 0
   Number { whole: number.whole, top: number.top / factor, bottom: number.bottom / factor }
+}
+
+// A question that's turned around is worked with its lines turned around.
+pub proof fn repeats_have_the_same_lines(a: Working, b: Working) {
+  require a.question.repeats(b.question)
+  claim every step in a.steps {
+    if step.line is :calculation(line) {
+      any other in b.steps { other.line is :calculation(same) and line.repeats(same) }
+    }
+  }
+
+  skills.repeats_take_the_same_skills(a.question, b.question)
+  if a.question != b.question { values.turning_keeps_answer(a.question) }
+  prove every step in a.steps { calls_for(b.question, step.skill) }
+  prove every step in a.steps {
+    every other in b.steps {
+      if step.skill == other.skill and step.line is :calculation(line) {
+        other.line is :calculation(same) and line.repeats(same)
+      }
+    }
+  }
 }
 
 proof fn gcd_shows_simplifying(number: Number) {
