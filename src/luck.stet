@@ -1,5 +1,6 @@
 // Where each mistaken method leads, for claims. Each is told as the line that a child writes, and
 // shares no arithmetic with mistakes.stet, so that a slip in either one fails the proof.
+import ./factors
 import ./mistakes { Mistake }
 import ./numbers { Calculation, Number, Operation, Question }
 import ./values { Value, equal, of_calculation, of_number, unsimplified }
@@ -290,4 +291,44 @@ pub proof fn known_flukes_are_caught(question: Question) {
   }
 
   prove if operation == :divide and left == right { gets_right(:first_flipped, question) }
+}
+
+// If the wholes cancel, as in 3 3/5 − 3 1/5 or 7 − 6 3/4, a child who ignores them isn't found out.
+pub proof fn wholes_never_cancel(working: Working) {
+  spec (left, right) = (working.question.left, working.question.right)
+
+  require not has_lucky_line(working), working.question.operation == :subtract, right.whole > 0
+
+  claim working.answer.whole > 0
+
+  known_flukes_are_caught(working.question)
+  prove left.whole != right.whole
+  if working.needs(:borrow) {
+    prove every step in working.steps {
+      if step.skill == :borrow { left.whole - 1 != right.whole }
+    } by {
+      if step.skill == :borrow
+          and step.line is :calculation(line)
+          and line.left.whole == line.right.whole {
+        equal_wholes_are_lucky(line)
+      }
+    }
+  }
+
+  spec value = of_calculation(working.question)
+  prove value.top >= value.bottom
+  prove of_number(working.answer).top >= working.answer.bottom
+}
+
+proof fn equal_wholes_are_lucky(line: Calculation) {
+  require line.operation == :subtract, line.left.bottom == line.right.bottom
+  require line.left.whole == line.right.whole, line.left.whole > 0
+  claim is_lucky(line)
+
+  spec bottom = line.left.bottom
+  prove factors.greatest_common_factor(bottom, bottom) == bottom
+  prove unsimplified(line).bottom == bottom
+  prove answers(:wholes_ignored, line)[0] == Value { top: line.left.top - line.right.top, bottom }
+  prove equal(answers(:wholes_ignored, line)[0], of_calculation(line))
+  prove gets_right(:wholes_ignored, line)
 }
