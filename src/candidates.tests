@@ -30,3 +30,9 @@ test "there are no questions without fractions or without work, or past the time
   expect texts.has("3 + 1 1/2") and texts.has("1/2 × 2 2/5")
   expect not texts.has(each("3 − 1", "3 + 1/2", "1/2 + 3", "1/2 × 2 3/5", "2 3/5 ÷ 1/2"))
 }
+
+test "a divisor stays within the times tables when it's flipped" {
+  texts = listed(lesson_of([:divide], :divide, [7, 12, 13, 35, 84, 97]))
+  expect texts.has("1 5/7 ÷ 5/12") and texts.has("5/13 ÷ 1/7")
+  expect not texts.has(each("1 5/7 ÷ 12/97", "1 5/7 ÷ 5/13"))  // 12/7 × 97/12, 12/7 × 13/5
+}
