@@ -3,7 +3,7 @@ import ./lesson { Lesson }
 import ./numbers { Calculation, Number, Operation, Question }
 import ./skills { Skill }
 import ./values { of_number }
-import ./working { common_bottom }
+import ./working { Working, common_bottom }
 
 // Larger tops would take long multiplication, which no listed skill covers.
 const largest_times_table = 12
@@ -21,6 +21,17 @@ pub spec fn is_candidate(question: Calculation, max_whole: Int) -> Bool {
     and (is_lowest or is_like)
     and not (operation == :add and is_own_answer)
     and (operation is :add | :subtract or is_in_tables)
+}
+
+// No skill covers long multiplication, so no line of a key may multiply a top past the times
+// tables.
+pub proof fn times_tables_are_enough(working: Working, max_whole: Int) {
+  require is_candidate(working.question, max_whole)
+  claim every line in working.calculations() {
+    if line.operation == :multiply {
+      of_number(line.left).top <= 12 and of_number(line.right).top <= 12
+    }
+  }
 }
 
 // A sum or a product comes in only one of its two orders, since the other would be a repeat.

@@ -156,6 +156,10 @@ def is_lucky(line):
     return value(line) in mistaken_answers(*line)
 
 
+def is_in_tables(a, sign, b):
+    return sign in "+−" or max(a.improper_top, b.improper_top) <= 12
+
+
 def is_candidate(a, sign, b):
     is_lowest = all(number.part.denominator == number.bottom for number in (a, b))
     return (
@@ -163,7 +167,7 @@ def is_candidate(a, sign, b):
         and value((a, sign, b)) > 0
         and (is_lowest or (sign in "+−" and a.bottom == b.bottom))
         and not (sign == "+" and not (a.top and b.top) and not (a.whole and b.whole))
-        and (sign in "+−" or max(a.improper_top, b.improper_top) <= 12)
+        and all(is_in_tables(*line) for line in calculations(a, sign, b))
     )
 
 
@@ -200,6 +204,7 @@ def read_key(page):
         question, *lines = [read_line(text) for text in re.findall(r"[)=] +(.*?)(?:  |$)", block, re.M)]
         assert all(value(line) == value(question) for line in lines), block
         assert not any(is_lucky(line) for line in [question, *lines] if len(line) == 3), block
+        assert all(is_in_tables(*line) for line in [question, *lines] if len(line) == 3), block
         (answer,) = lines[-1]
         assert answer.part < 1 and answer.part.denominator == answer.bottom, block
         hinted = [HINTS[line.split("  ")[-1].strip()] for line in block.split("\n")[1:]]
