@@ -17,7 +17,7 @@
 - A question has two numbers above zero, at least one fraction, and an answer above zero. Its fractions are proper.
 - A question's fractions are in lowest terms, unless it's a sum or a difference with one denominator, as in 4/8 − 1/8.
 - A whole number plus a plain fraction, such as 3 + 1/2, isn't set, since it takes no work.
-- In a product or a quotient, each number's top is at most 12 once it's improper, to stay within the times tables.
+- In a product or a quotient, each number's top is at most 12 once it's improper, and again once the divisor is flipped, to stay within the times tables. Bottoms are limited only by `--denominators`.
 - The working goes in this order: rename to the lowest common denominator or write as fractions, borrow or flip, calculate, take out the wholes, simplify. Nothing is canceled before multiplying.
 - Every answer is finished. So without `simplify` or `carry`, a question that would need it is left out, and isn't left half done.
 - `mixed` is needed only for a mixed number in the question, so 5 − 2/3 takes just `subtract` and `borrow`.

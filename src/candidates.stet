@@ -21,6 +21,7 @@ pub spec fn is_candidate(question: Calculation, max_whole: Int) -> Bool {
     and (is_lowest or is_like)
     and not (operation == :add and is_own_answer)
     and (operation is :add | :subtract or is_in_tables)
+    and (operation != :divide or right.bottom <= 12)
 }
 
 // No skill covers long multiplication, so no line of a key may multiply a top past the times
@@ -242,6 +243,8 @@ fn is_worth_setting(question: Question) -> Bool {
     // 3 + 1/2 is already its own answer.
     :add => left.has_fraction() or right.has_whole()
     :subtract => true
-    :multiply | :divide => is_in_tables
+    :multiply => is_in_tables
+    // Flipping makes a top of the divisor's bottom.
+    :divide => is_in_tables and right.bottom <= largest_times_table
   }
 }
