@@ -1,6 +1,6 @@
 // Lays out a pack, and has Python check it. Only pages that pass can be printed.
 import ./checker { Checker, Entry, Reading, Solution }
-import ./mistakes { Mistake }
+import ./mistakes { Attempt, Mistake }
 import ./numbers { Calculation, Line, Number }
 import ./pack { Pack }
 import ./pages
@@ -99,11 +99,26 @@ fn without_idle_bottom(number: Number) -> Number {
 }
 
 fn entry_for(working: Working) -> Entry {
-  attempts =
-    working.calculations().flat_map(line => Mistake.all.flat_map(mistake => mistake.attempts(line)))
+  // Python checks only what it's sent, so nothing may be left out.
+  claim result.question == "{working.question}"
+  claim every step in working.steps { result.lines.has("{step.line}") }
+  claim every line in working.calculations() {
+    every answer in mistaken_answers(line) { result.mistaken.has(answer) }
+  }
+
   Entry {
     question: "{working.question}",
     lines: working.steps.map(step => "{step.line}"),
-    mistaken: attempts.map(attempt => "{attempt.top}/{attempt.bottom}"),
+    mistaken: working.calculations().flat_map(line => mistaken_answers(line)),
   }
 }
+
+fn mistaken_answers(line: Calculation) -> List<Text> {
+  claim every mistake: Mistake {
+    every attempt in mistake.attempts(line) { result.has(as_text(attempt)) }
+  }
+
+  Mistake.all.flat_map(mistake => mistake.attempts(line).map(attempt => as_text(attempt)))
+}
+
+fn as_text(attempt: Attempt) -> Text { "{attempt.top}/{attempt.bottom}" }
