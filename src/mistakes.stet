@@ -178,12 +178,6 @@ pub fn is_lucky(working: Working) -> Bool {
 
   prove every line in working.calculations() {
     equal(of_number(working.answer), of_calculation(line))
-  } by {
-    values.equal_is_transitive(
-      of_number(working.answer),
-      of_calculation(working.question),
-      of_calculation(line),
-    )
   }
 
   working.calculations().any(line => is_lucky_on(line, working.answer))

@@ -123,12 +123,7 @@ pub fn Working.calculations(self) -> List<Calculation> {
   }
 
   var lines: List<Calculation> = [@question]
-  for done, step in @steps {
-    invariant every line: Calculation {
-      lines.has(line)
-        == (line == @question or @steps[..done].any(earlier => earlier.line == :calculation(line)))
-    }
-
+  for step in @steps {
     if step.line is :calculation(line) { lines.push(line) }
   }
 
