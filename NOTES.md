@@ -3,6 +3,8 @@
 ## Open questions
 - **Who lists the mistaken methods?** SPEC.md says "a listed mistaken method" and gives no list. The program has a fixed one, and always applies all of it. It costs some familiar questions: tenths are never borrowed or carried, since "borrow ten" works for them, and 1 − 1/2, 3 − 2 1/4, 1/3 ÷ 2 and 1 ÷ 1/4 are out.
 - **May two worksheets of one run share a question?** Taken as no. So asking for more worksheets can make each one shorter.
+- **Must the worksheets match exactly?** Taken as yes, score for score, even if that shortens them while enough questions qualify. `--skills subtract,borrow --focus borrow` has 148, but `--sheets 7` gives 19 on each, and `--sheets 53 --questions 1` gives nothing. Letting the scores in a place differ by one would fill more.
+- **Should the numbers be allowed to grow?** SPEC.md sets no limit. Wholes stop at 9 and multiplied tops at 12, so 10 − 2/3 and 2 ÷ 1/100 are never set. Larger ones could be a skill to choose.
 - **Does "emphasize" mean every question, or most?** Taken as every question.
 
 ## Rules that must always hold
@@ -26,4 +28,6 @@
 - A mistake is one slip, with the rest done right. If it leaves a top that's too large to take away, both borrowing and taking the smaller from the larger are tried.
 - A sum or a product that's turned around is a repeat. Questions that only have the same value or answer aren't.
 - Difficulty is a score for each skill that's needed, plus one for the size of the denominator or the product. A sheet draws as evenly as it can on all the scores.
+- An option that's given twice takes its last value, so lists need commas.
+- Each worksheet and each key starts a page. A long one runs on, and the printer decides where it breaks.
 - A place on the sheets is filled only if every sheet can have a different question of that score. So a few qualifying questions may go unused, even when the sheets are short.

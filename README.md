@@ -22,18 +22,19 @@ The first `make` gives three sheets of twenty questions such as 5 − 2/3. Addin
 | `--sheets` | Worksheets, which share no question | 3 |
 | `--denominators` | Those allowed anywhere in the working, from 2 to 100 | 2-6,8,10,12 |
 | `--max-whole` | The largest whole number in a question, from 1 to 9 | 9 |
-| `--seed` | A set number from a sheet's title. With the same options, it prints that set again | random |
+| `--seed` | A set number from a sheet's title. With the same options and the same version of the program, it prints that set again | random |
 
-If too few questions qualify, the sheets are shorter, and a message on standard error says why. The exit code is 1 if they would be empty, 2 for a wrong option, and 3 if Python's check fails or the output can't be written.
+If too few questions qualify, the sheets are shorter, and a message on standard error says why. The exit code is 1 if they would be empty, 2 for a wrong option or a missing main.foreign, and 3 if Python's check fails or the output can't be written.
 
-Every candidate is tried. That takes about a tenth of a second with the default denominators, and about 25 seconds with every skill and `--denominators 2-100`.
+Every candidate is tried. That takes about a tenth of a second with the default denominators, and up to about half a minute with every skill and `--denominators 2-100`.
 
 ## How far you can rely on it
 **Proved,** from the options once they've been read, as far as the questions and lines that are handed to the page layout:
 - Every line of a worked answer equals the question exactly, and the last is a number in lowest terms with no whole left in its fraction.
 - Every question needs the emphasized skill, and none that you didn't choose. The skills are the ones that the question's own numbers call for. A sum or a difference is worked in the lowest common denominator, and a fraction is reduced only on a `simplify` step.
 - No line has a denominator that you didn't allow, apart from 1, and no question has a whole number above `--max-whole`.
-- No listed mistake gets a question right. The methods are written out a second time, for the proof, in src/luck.stet, and the program finds just the answers that they give. Whether children make those mistakes in that way is a judgment.
+- No line multiplies a top above 12, even after a divisor is flipped.
+- No listed mistake gets a question right, whether it's made on the question or on a later line of its key. The methods are written out a second time, for the proof, in src/luck.stet, and the program finds just the answers that they give. Whether children make those mistakes in that way is a judgment.
 - No question appears twice in a run, even as a sum or a product that's turned around.
 - Each question has the same difficulty score as the one in its place on the other sheets, and the scores never fall along a sheet.
 - You get the number of sheets that you asked for, with no more questions than you asked for. They're shorter, or there are none, only if no difficulty has another qualifying question for each sheet. That counts every question that the rules in NOTES.md allow.
@@ -45,7 +46,7 @@ The proofs are about runs that finish. They don't rule out a crash, as from runn
 - The fractions module finds that each line of a key equals the question, and that no mistaken answer does. It's given the mistaken answers, and doesn't work them out.
 - Python reads the finished pages back, stacked fractions included. Each question has to be the one that the proofs cover, under the same number on the worksheet and on its key, and the key has to have exactly its lines.
 
-It's proved that `make` prints the pages that passed both checks, and nothing else.
+It's proved that Python is sent every line and every mistaken answer, and that `make` prints the pages that passed both checks, and nothing else.
 
 **Only tested:**
 - Reading the options, and that a set number prints the same set again.
