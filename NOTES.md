@@ -1,19 +1,16 @@
 # Notes
 
 ## Open questions
-- **Who lists the mistaken methods?** SPEC.md says "a listed mistaken method" and gives no list. The program has a fixed one, and always applies all of it. It costs some familiar questions: tenths are never borrowed or carried, since "borrow ten" works for them, and 1 − 1/2, 3 − 2 1/4, 1/3 ÷ 2 and 1 ÷ 1/4 are out.
-- **May two worksheets of one run share a question?** Taken as no. So asking for more worksheets can make each one shorter.
-- **Must the worksheets match exactly?** Taken as yes, score for score, even if that shortens them while enough questions qualify. `--skills subtract,borrow --focus borrow` has 148, but `--sheets 7` gives 19 on each, and `--sheets 53 --questions 1` gives nothing. Letting the scores in a place differ by one would fill more.
-- **Should the numbers be allowed to grow?** SPEC.md sets no limit. Wholes stop at 9 and multiplied tops at 12, so 10 − 2/3 and 2 ÷ 1/100 are never set. Larger ones could be a skill to choose.
-- **Does "emphasize" mean every question, or most?** Taken as every question.
+None.
 
 ## Rules that must always hold
 1. Every line of a worked answer equals the question exactly.
-2. No question needs a skill that I didn't choose, or a denominator that I didn't allow, and every question practices the skill that I emphasized.
-3. No listed mistake gets a question right, whichever line of the working it's made on.
-4. No question appears twice. If too few qualify, the sheets are shorter, and I'm told.
-5. The worksheets match in difficulty, question for question, and each runs from easy to hard.
-6. Nothing is printed unless Python's fractions module agrees with the values, and the pages read back as the questions and lines that were worked.
+2. No question needs a skill that I didn't choose, or a denominator that I didn't allow, and every question practices the skill that I emphasized. Ignoring a mistake never lets in another skill or denominator.
+3. No mistake that I haven't ignored gets a question right, on any line of its working, even if an ignored one gets it right too.
+4. Under each question, the key names every ignored mistake that gets it right, on any line, and no other. The children's worksheets show no sign of it.
+5. No question appears twice, on one worksheet or on two of a run. If too few qualify, the sheets are shorter, and I'm told.
+6. The worksheets match in difficulty, score for score, even if that shortens them, and each runs from easy to hard.
+7. Nothing is printed unless Python's fractions module agrees with the values, on every line and for every mistake that I haven't ignored, and the pages read back as the questions, lines and named mistakes that were worked.
 
 ## Other rules
 - A question has two numbers above zero, at least one fraction, and an answer above zero. Its fractions are proper.
@@ -24,8 +21,11 @@
 - Every answer is finished. So without `simplify` or `carry`, a question that would need it is left out, and isn't left half done.
 - `mixed` is needed only for a mixed number in the question, so 5 − 2/3 takes just `subtract` and `borrow`.
 - Dividing needs `multiply` too, but `--focus multiply` sets no divisions.
-- A mistake counts only where the question, or a later line of its working, gives a chance to make it. So 3 − 2 1/4 is out, since the wholes of 2 4/4 − 2 1/4 can be ignored, but 1 − 1/4 stays.
+- A mistake counts only where the question, or a later line of its working, gives a chance to make it. So `wholes_ignored` rules out 3 − 2 1/4, since the wholes of 2 4/4 − 2 1/4 cancel, but not 1 − 1/4.
 - A mistake is one slip, with the rest done right. If it leaves a top that's too large to take away, both borrowing and taking the smaller from the larger are tried.
+- `--ignore-mistakes` takes any of the names that `mistakes` lists, in any order, and a name that's given twice counts once. An unknown name or an empty list is a wrong option.
+- A question that's let in by ignoring a mistake is scored, drawn and counted like any other.
+- The key's "Check the working for:" line ends the worked answer, starts under the equals signs and doesn't move the hints. It names each mistake once, in the order of `mistakes`, and stays one line however long it is.
 - A sum or a product that's turned around is a repeat. Questions that only have the same value or answer aren't.
 - Difficulty is a score for each skill that's needed, plus one for the size of the denominator or the product. A sheet draws as evenly as it can on all the scores.
 - An option that's given twice takes its last value, so lists need commas.
