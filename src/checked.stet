@@ -14,7 +14,7 @@ pub fn Checked.of(pack: Pack, seed: Int) -> Checked {
   claim if succeeds {
     any Checker.find_faults(entries) returned faults {
       faults.is_empty() and every sheet in pack.sheets {
-        every working in sheet { entries.has(entry_for(working)) }
+        every working in sheet { entries.has(entry_for(working, pack.lesson.ignored)) }
       }
     }
   }
@@ -25,8 +25,10 @@ pub fn Checked.of(pack: Pack, seed: Int) -> Checked {
     }
   }
 
-  faults =
-    Checker.find_faults(pack.sheets.flat_map(sheet => sheet.map(working => entry_for(working))))
+  ignored = pack.lesson.ignored
+  faults = Checker.find_faults(
+    pack.sheets.flat_map(sheet => sheet.map(working => entry_for(working, ignored)))
+  )
   if faults.first() is some(fault) { fail Disagreement { fault } }
 
   text = pages.render(pack, seed)
@@ -98,27 +100,29 @@ fn without_idle_bottom(number: Number) -> Number {
   if number.has_fraction() { number } else { Number { whole: number.whole } }
 }
 
-fn entry_for(working: Working) -> Entry {
-  // Python checks only what it's sent, so nothing may be left out.
+fn entry_for(working: Working, ignored: Set<Mistake>) -> Entry {
+  // Python checks only what it's sent, so only the ignored mistakes may be left out.
   claim result.question == "{working.question}"
   claim every step in working.steps { result.lines.has("{step.line}") }
   claim every line in working.calculations() {
-    every answer in mistaken_answers(line) { result.mistaken.has(answer) }
+    every answer in mistaken_answers(line, ignored) { result.mistaken.has(answer) }
   }
 
   Entry {
     question: "{working.question}",
     lines: working.steps.map(step => "{step.line}"),
-    mistaken: working.calculations().flat_map(line => mistaken_answers(line)),
+    mistaken: working.calculations().flat_map(line => mistaken_answers(line, ignored)),
   }
 }
 
-fn mistaken_answers(line: Calculation) -> List<Text> {
+fn mistaken_answers(line: Calculation, ignored: Set<Mistake>) -> List<Text> {
   claim every mistake: Mistake {
-    every attempt in mistake.attempts(line) { result.has(as_text(attempt)) }
+    ignored.has(mistake) or every attempt in mistake.attempts(line) { result.has(as_text(attempt)) }
   }
 
-  Mistake.all.flat_map(mistake => mistake.attempts(line).map(attempt => as_text(attempt)))
+  Mistake.all
+    .filter(mistake => not ignored.has(mistake))
+    .flat_map(mistake => mistake.attempts(line).map(attempt => as_text(attempt)))
 }
 
 fn as_text(attempt: Attempt) -> Text { "{attempt.top}/{attempt.bottom}" }

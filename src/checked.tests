@@ -28,13 +28,20 @@ test "Python finds a wrong line, however close it is" {
 }
 
 test "Python finds a lucky question" {
-  expect Checker.find_faults([entry_for(Working.of(question("5 − 1/2")))])
+  expect Checker.find_faults([entry_for(Working.of(question("5 − 1/2")), Set())])
     == ["a mistake gets 5 − 1/2 right, as 9/2"]
 }
 
 test "Python finds a question that's lucky on a later line" {
-  expect Checker.find_faults([entry_for(Working.of(question("7 − 6 3/4")))])
+  expect Checker.find_faults([entry_for(Working.of(question("7 − 6 3/4")), Set())])
     == ["a mistake gets 7 − 6 3/4 right, as 1/4"]
+}
+
+test "Python still checks a mistake that gives the same answer as an ignored one" {
+  working = Working.of(question("9 − 9/10"))  // Multiplying works too, on both lines.
+  expect Checker.find_faults([entry_for(working, Set.of([:ten_borrowed]))])
+    == ["a mistake gets 9 − 9/10 right, as 81/10", "a mistake gets 9 − 9/10 right, as 810/100"]
+  expect Checker.find_faults([entry_for(working, Set.of([:ten_borrowed, :wrong_operation]))]) == []
 }
 
 test "a line that isn't a number is an error" {
@@ -42,13 +49,19 @@ test "a line that isn't a number is an error" {
   expect Checker.find_faults([entry]) fails glue.LibraryError { .. }
 }
 
-test "Python agrees about any question" (left: Operand, operation: Operation, right: Operand) {
+test "Python agrees about any question" (
+  left: Operand,
+  operation: Operation,
+  right: Operand,
+  chosen: Set<Mistake>,
+) {
   asked =
     Question.of(Calculation { left: left.number(), operation, right: right.number() }) else return
   working = Working.of(asked)
-  faults = Checker.find_faults([entry_for(working)])
+  ignored = if each(false, true) { chosen } else { Set() }
+  faults = Checker.find_faults([entry_for(working, ignored)])
   expect faults.all(fault => fault.starts_with("a mistake gets"))
-  expect faults.is_empty() != mistakes.is_lucky(working)
+  expect faults.is_empty() != mistakes.is_lucky(working, ignored)
 }
 
 fn worksheet_page() -> Text {

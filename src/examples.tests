@@ -1,5 +1,6 @@
 // Lets tests write numbers and questions as they're printed.
 import ./lesson { Lesson, MaxWhole }
+import ./mistakes { Mistake }
 import ./numbers { Calculation, Number, Operation, Question }
 import ./skills { Skill }
 
@@ -45,6 +46,13 @@ pub fn lesson_of(
   focus: Skill,
   denominators: [Int] = [2, 3, 4, 5, 6, 8, 10, 12],
   max_whole: MaxWhole = 9,
+  ignored: [Mistake] = [],
 ) -> Lesson {
-  Lesson { skills: Set.of(skills), focus, denominators: Set.of(denominators), max_whole }
+  Lesson {
+    skills: Set.of(skills),
+    focus,
+    denominators: Set.of(denominators),
+    max_whole,
+    ignored: Set.of(ignored),
+  }
 }

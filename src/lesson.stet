@@ -1,6 +1,6 @@
 // What the teacher chose, and which questions qualify for it.
 import ./luck
-import ./mistakes
+import ./mistakes { Mistake }
 import ./numbers { Calculation, Line, Number }
 import ./skills { Skill }
 import ./values { lowest_bottom, of_number, unsimplified }
@@ -10,7 +10,13 @@ import ./working { Working }
 pub type Denominator = Int where 2 <= it <= 100, "has to be from 2 to 100"
 pub type MaxWhole = Int where 1 <= it <= 9, "has to be from 1 to 9"
 
-pub data Lesson { skills: Set<Skill>, focus: Skill, denominators: Set<Int>, max_whole: MaxWhole }
+pub data Lesson {
+  skills: Set<Skill>,
+  focus: Skill,
+  denominators: Set<Int>,
+  max_whole: MaxWhole,
+  ignored: Set<Mistake> = Set(),  // These rule no question out.
+}
 
 pub fn Lesson.admits(self, working: Working) -> Bool {
   claim result == @qualifies(working)
@@ -19,7 +25,7 @@ pub fn Lesson.admits(self, working: Working) -> Bool {
     and Skill.all.all(skill => @skills.has(skill) or not working.needs(skill))
     and @allows_line(:calculation(working.question))
     and working.steps.all(step => @allows_line(step.line))
-    and not mistakes.is_lucky(working)
+    and not mistakes.is_lucky(working, @ignored)
 }
 
 // A division ends by multiplying, but a teacher who emphasizes multiplying doesn't mean that.
@@ -40,7 +46,13 @@ fn Lesson.allows(self, number: Number) -> Bool {
 }
 
 pub spec fn Lesson.qualifies(self, working: Working) -> Bool {
-  @keeps_to_skills(working) and @keeps_to_denominators(working) and not luck.has_lucky_line(working)
+  @keeps_to_skills(working) and @keeps_to_denominators(working) and @catches_mistakes(working)
+}
+
+spec fn Lesson.catches_mistakes(self, working: Working) -> Bool {
+  every mistake: Mistake {
+    if luck.gets_a_line_right(mistake, working) { @ignored.has(mistake) }
+  }
 }
 
 spec fn Lesson.keeps_to_skills(self, working: Working) -> Bool {

@@ -45,3 +45,25 @@ test "a lesson on multiplying has no divisions" {
   multiplying = lesson_of([:multiply, :divide], :multiply)
   expect multiplying.sets("1/2 × 3/5") and not multiplying.sets("1/3 ÷ 1/2")
 }
+
+fn borrowing_despite(ignored: [Mistake]) -> Lesson {
+  lesson_of([:subtract, :borrow, :mixed], :borrow, ignored: ignored)
+}
+
+test "an ignored mistake rules no question out, on any line" {
+  expect borrowing_despite([:ten_borrowed]).sets(each("5 − 3/10", "5 − 2/3"))
+  expect borrowing_despite([:wholes_ignored]).sets("7 − 6 3/4")  // 6 4/4 − 6 3/4
+}
+
+test "every other mistake still does, even where an ignored one is right too" {
+  expect not borrowing_despite([:ten_borrowed]).sets("5 − 1/2")
+  expect not borrowing_despite([:ten_borrowed]).sets("9 − 9/10")    // 9 × 9/10
+  expect not borrowing_despite([:ten_borrowed]).sets("7 − 6 3/10")  // 6 10/10 − 6 3/10
+  expect borrowing_despite([:ten_borrowed, :wrong_operation]).sets("9 − 9/10")
+}
+
+test "ignoring mistakes lets in no other skill or denominator" {
+  lenient = lesson_of([:subtract, :borrow], :borrow, [2, 5], ignored: Mistake.all)
+  expect lenient.sets("1 − 1/2")
+  expect not lenient.sets(each("5 − 3/10", "3 − 1 1/2", "4/5 − 1/5"))
+}

@@ -7,13 +7,10 @@ import ./values { Value, equal, of_calculation, of_number, unsimplified }
 import ./working { Working, repeats_have_the_same_lines }
 
 // A child may slip at the start, or on any later line that has something left to calculate.
-pub spec fn has_lucky_line(working: Working) -> Bool {
-  is_lucky(working.question)
-    or any step in working.steps { step.line is :calculation(line) and is_lucky(line) }
-}
-
-pub spec fn is_lucky(question: Calculation) -> Bool {
-  any mistake: Mistake { gets_right(mistake, question) }
+pub spec fn gets_a_line_right(mistake: Mistake, working: Working) -> Bool {
+  gets_right(mistake, working.question) or any step in working.steps {
+    step.line is :calculation(line) and gets_right(mistake, line)
+  }
 }
 
 pub spec fn gets_right(mistake: Mistake, question: Calculation) -> Bool {
@@ -25,9 +22,27 @@ pub spec fn leads_to(mistake: Mistake, question: Calculation, value: Value) -> B
 }
 
 // It doesn't matter how the right answer is written.
-pub proof fn any_form_is_right(mistake: Mistake, question: Calculation, value: Value) {
+proof fn any_form_is_right(mistake: Mistake, question: Calculation, value: Value) {
   require equal(value, of_calculation(question))
   claim leads_to(mistake, question, value) == gets_right(mistake, question)
+}
+
+// So it's enough to compare the mistaken answers on each line with the one that ends the working.
+pub proof fn lucky_lines_lead_to_the_answer(working: Working) {
+  spec answer = of_number(working.answer)
+  claim every mistake: Mistake {
+    gets_a_line_right(mistake, working)
+      == any line in working.calculations() { leads_to(mistake, line, answer) }
+  }
+
+  prove every line in working.calculations() { equal(answer, of_calculation(line)) }
+  prove every mistake: Mistake {
+    every line in working.calculations() {
+      leads_to(mistake, line, answer) == gets_right(mistake, line)
+    }
+  } by {
+    any_form_is_right(mistake, line, answer)
+  }
 }
 
 pub spec fn answers(mistake: Mistake, question: Calculation) -> [Value] {
@@ -192,27 +207,25 @@ spec fn times_or_over(a: Value, operation: Operation, b: Value) -> Value {
 
 pub proof fn repeats_have_the_same_luck(a: Working, b: Working) {
   require a.question.repeats(b.question)
-  claim has_lucky_line(a) == has_lucky_line(b)
+  claim every mistake: Mistake {
+    gets_a_line_right(mistake, a) == gets_a_line_right(mistake, b)
+  } by {
+    repeats_are_equally_lucky(mistake, a, b)
+  }
+}
+
+proof fn repeats_are_equally_lucky(mistake: Mistake, a: Working, b: Working) {
+  require a.question.repeats(b.question)
+  claim gets_a_line_right(mistake, a) == gets_a_line_right(mistake, b)
 
   repeats_have_the_same_lines(a, b)
   repeats_have_the_same_lines(b, a)
   prove every one: Calculation {
     every other: Calculation {
-      if one.repeats(other) { is_lucky(one) == is_lucky(other) }
+      if one.repeats(other) { gets_right(mistake, one) == gets_right(mistake, other) }
     }
   } by {
-    if one.repeats(other) { repeats_are_equally_lucky(one, other) }
-  }
-}
-
-proof fn repeats_are_equally_lucky(a: Calculation, b: Calculation) {
-  require a.repeats(b)
-  claim is_lucky(a) == is_lucky(b)
-
-  if a != b {
-    prove every mistake: Mistake { gets_right(mistake, a) == gets_right(mistake, b) } by {
-      turning_keeps_luck(mistake, a)
-    }
+    if one.repeats(other) and one != other { turning_keeps_luck(mistake, one) }
   }
 }
 
@@ -243,20 +256,29 @@ pub proof fn known_flukes_are_caught(question: Question) {
 
   // 3 3/5 − 3 1/5, where the wholes don't matter.
   claim if operation == :subtract and left.whole == right.whole and left.whole > 0 {
-    is_lucky(question)
+    gets_right(:wholes_ignored, question)
   }
 
   // 5 − 1/2 and 3 1/4 − 1 3/4, where turning the fractions around still leaves a half.
-  claim if operation == :subtract and -2 * gap == left.bottom * right.bottom { is_lucky(question) }
+  claim if operation == :subtract and -2 * gap == left.bottom * right.bottom {
+    gets_right(:borrowed_and_turned, question)
+  }
 
   // Borrowing or carrying in tenths, which is just like working in columns.
-  claim if operation == :subtract and is_in_tenths and left.top < right.top { is_lucky(question) }
-  claim if operation == :add and is_in_tenths and left.top + right.top >= 10 { is_lucky(question) }
+  claim if operation == :subtract and is_in_tenths and left.top < right.top {
+    gets_right(:ten_borrowed, question)
+  }
+
+  claim if operation == :add and is_in_tenths and left.top + right.top >= 10 {
+    gets_right(:ten_carried, question)
+  }
 
   // Dividing by 1, where flipping changes nothing, or a number by itself, where either may flip.
-  claim if operation == :divide and (right == Number { whole: 1 } or left == right) {
-    is_lucky(question)
+  claim if operation == :divide and right == Number { whole: 1 } {
+    gets_right(:wrong_operation, question)
   }
+
+  claim if operation == :divide and left == right { gets_right(:first_flipped, question) }
 
   if operation == :subtract {
     spec common = unsimplified(question).bottom
@@ -277,27 +299,14 @@ pub proof fn known_flukes_are_caught(question: Question) {
       prove gets_right(:borrowed_and_turned, question)
     }
   }
-
-  prove if operation == :subtract and is_in_tenths and left.top < right.top {
-    gets_right(:ten_borrowed, question)
-  }
-
-  prove if operation == :add and is_in_tenths and left.top + right.top >= 10 {
-    gets_right(:ten_carried, question)
-  }
-
-  prove if operation == :divide and right == Number { whole: 1 } {
-    gets_right(:wrong_operation, question)
-  }
-
-  prove if operation == :divide and left == right { gets_right(:first_flipped, question) }
 }
 
 // If the wholes cancel, as in 3 3/5 − 3 1/5 or 7 − 6 3/4, a child who ignores them isn't found out.
 pub proof fn wholes_never_cancel(working: Working) {
   spec (left, right) = (working.question.left, working.question.right)
 
-  require not has_lucky_line(working), working.question.operation == :subtract, right.whole > 0
+  require not gets_a_line_right(:wholes_ignored, working)
+  require working.question.operation == :subtract, right.whole > 0
 
   claim working.answer.whole > 0
 
@@ -323,12 +332,11 @@ pub proof fn wholes_never_cancel(working: Working) {
 proof fn equal_wholes_are_lucky(line: Calculation) {
   require line.operation == :subtract, line.left.bottom == line.right.bottom
   require line.left.whole == line.right.whole, line.left.whole > 0
-  claim is_lucky(line)
+  claim gets_right(:wholes_ignored, line)
 
   spec bottom = line.left.bottom
   prove factors.greatest_common_factor(bottom, bottom) == bottom
   prove unsimplified(line).bottom == bottom
   prove answers(:wholes_ignored, line)[0] == Value { top: line.left.top - line.right.top, bottom }
   prove equal(answers(:wholes_ignored, line)[0], of_calculation(line))
-  prove gets_right(:wholes_ignored, line)
 }

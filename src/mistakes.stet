@@ -1,7 +1,7 @@
 // The mistaken methods, and the answers that they give. Each is one slip, with the rest done right.
 import ./luck
 import ./numbers { Bottom, Calculation, Number, Operation }
-import ./values { Value, equal, of_calculation, of_number }
+import ./values { Value, of_number }
 import ./working { Working, common_bottom }
 
 pub table Mistake     | description: Str {
@@ -172,28 +172,16 @@ fn mixed(whole: Int, top: Int, bottom: Bottom) -> Attempt {
   Attempt { top: whole * bottom + top, bottom }
 }
 
-// Whether a listed mistake, on any line, leads to the answer, in lowest terms or not.
-pub fn is_lucky(working: Working) -> Bool {
-  claim result == luck.has_lucky_line(working)
-
-  prove every line in working.calculations() {
-    equal(of_number(working.answer), of_calculation(line))
+// Whether a mistake that isn't ignored leads to the answer, on any line, in lowest terms or not.
+pub fn is_lucky(working: Working, ignored: Set<Mistake>) -> Bool {
+  claim result == any mistake: Mistake {
+    not ignored.has(mistake) and luck.gets_a_line_right(mistake, working)
   }
 
-  working.calculations().any(line => is_lucky_on(line, working.answer))
-}
-
-fn is_lucky_on(line: Calculation, answer: Number) -> Bool {
-  proved require equal(of_number(answer), of_calculation(line))
-  claim result == luck.is_lucky(line)
-
-  prove every mistake: Mistake {
-    luck.gets_right(mistake, line) == luck.leads_to(mistake, line, of_number(answer))
-  } by {
-    luck.any_form_is_right(mistake, line, of_number(answer))
-  }
-
-  Mistake.all.any(mistake => mistake.gives(line, answer))
+  proof luck.lucky_lines_lead_to_the_answer(working)
+  working.calculations().any(line => {
+    Mistake.all.any(mistake => mistake.gives(line, working.answer) and not ignored.has(mistake))
+  })
 }
 
 fn Mistake.gives(self, line: Calculation, answer: Number) -> Bool {

@@ -64,12 +64,11 @@ test "turning a sum or a product around doesn't change whether it's lucky" (
   first: Operand,
   second: Operand,
   multiplies: Bool,
+  ignored: Set<Mistake>,
 ) {
   operation: Operation = if multiplies { :multiply } else { :add }
-  expect is_lucky(Working.of(Calculation {
-    left: first.number(),
-    operation,
-    right: second.number(),
-  }))
-    == is_lucky(Working.of(Calculation { left: second.number(), operation, right: first.number() }))
+  (left, right) = (first.number(), second.number())
+  excused = if each(false, true) { ignored } else { Set() }
+  expect is_lucky(Working.of(Calculation { left, operation, right }), excused)
+    == is_lucky(Working.of(Calculation { left: right, operation, right: left }), excused)
 }
