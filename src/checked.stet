@@ -1,5 +1,6 @@
 // Lays out a pack, and has Python check it. Only pages that pass can be printed.
 import ./checker { Checker, Entry, Reading, Solution }
+import ./luck
 import ./mistakes { Attempt, Mistake }
 import ./numbers { Calculation, Line, Number }
 import ./pack { Pack }
@@ -21,7 +22,7 @@ pub fn Checked.of(pack: Pack, seed: Int) -> Checked {
 
   claim if succeeds {
     any Checker.read_back(text) returned reading {
-      text == result.text and shows(reading, pack.sheets)
+      text == result.text and shows(reading, pack.sheets, pack.lesson.ignored)
     }
   }
 
@@ -32,21 +33,24 @@ pub fn Checked.of(pack: Pack, seed: Int) -> Checked {
   if faults.first() is some(fault) { fail Disagreement { fault } }
 
   text = pages.render(pack, seed)
-  if not is_faithful(Checker.read_back(text), pack.sheets) {
+  if not is_faithful(Checker.read_back(text), pack.sheets, ignored) {
     fail Disagreement { fault: "the pages don't show the questions and answers that were worked" }
   }
 
   Checked { text }
 }
 
-// Each question is in the same place on its worksheet and its key, which has all of its lines.
-spec fn shows(reading: Reading, sheets: [List<Working>]) -> Bool {
+// Each question is in the same place on its worksheet and its key, which has all of its lines
+// and names the ignored mistakes that get it right.
+spec fn shows(reading: Reading, sheets: [List<Working>], ignored: Set<Mistake>) -> Bool {
   reading.worksheets.size == sheets.size
     and reading.keys.size == sheets.size
     and every number, sheet in sheets {
       (worksheet, key) = (reading.worksheets[number], reading.keys[number])
       worksheet.size == sheet.size and key.size == sheet.size and every at, working in sheet {
-        worksheet[at] == working.question and solves(key[at], working)
+        worksheet[at] == working.question
+          and solves(key[at], working)
+          and luck.are_flukes(key[at].to_check_for, working, ignored)
       }
     }
 }
@@ -72,16 +76,20 @@ spec fn is_printed(number: Number, worked: Number) -> Bool {
     and number.bottom == if worked.top > 0 { worked.bottom } else { 1 }
 }
 
-fn is_faithful(reading: Reading, sheets: [List<Working>]) -> Bool {
-  claim if result { shows(reading, sheets) }
+fn is_faithful(reading: Reading, sheets: [List<Working>], ignored: Set<Mistake>) -> Bool {
+  claim if result { shows(reading, sheets, ignored) }
 
   reading.worksheets
       == sheets.map(sheet => sheet.map(working => Calculation { ..working.question }))
-    and reading.keys == sheets.map(sheet => sheet.map(working => solution_of(working)))
+    and reading.keys == sheets.map(sheet => sheet.map(working => solution_of(working, ignored)))
 }
 
-fn solution_of(working: Working) -> Solution {
-  Solution { question: working.question, lines: working.steps.map(step => as_printed(step.line)) }
+fn solution_of(working: Working, ignored: Set<Mistake>) -> Solution {
+  Solution {
+    question: working.question,
+    lines: working.steps.map(step => as_printed(step.line)),
+    to_check_for: mistakes.to_check_for(working, ignored),
+  }
 }
 
 fn as_printed(line: Line) -> Line {

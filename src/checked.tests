@@ -86,6 +86,7 @@ fn key_page() -> Text {
     "1)    5 − 2/3",
     "    = 4 3/3 − 2/3  borrow one whole",
     "    = 4 1/3        subtract",
+    "    Check the working for: ten_borrowed, first_flipped",
     "",
   ].join("\n")
 }
@@ -96,7 +97,15 @@ test "Python reads what the pages say" {
   lines: List<Line> = [:calculation(calculation("4 3/3 − 2/3")), :number(number("4 1/3"))]
   expect Checker.read_back(two_pages()) == Reading {
     worksheets: [[calculation("5 − 2/3"), calculation("2 1/12 + 11/12")]],
-    keys: [[Solution { question: calculation("5 − 2/3"), lines }]],
+    keys: [
+      [
+        Solution {
+          question: calculation("5 − 2/3"),
+          lines,
+          to_check_for: [:ten_borrowed, :first_flipped],
+        },
+      ],
+    ],
   }
 }
 
@@ -111,6 +120,13 @@ test "Python refuses pages that are misnumbered or out of line" {
     ("1)    5", "2)    5"),
     ("1, answer key", "2, answer key"),
     ("= 4 1/3", "  4 1/3"),
+    ("ten_borrowed", "tenths"),
+    ("ten_borrowed, first_flipped", ""),
+    ("first_flipped\n", "first_flipped\n    = 4 1/3        subtract\n"),
+    (
+      "3                 12     12\n",
+      "3                 12     12\n\nCheck the working for: ten_borrowed\n",
+    ),
   )
 
   expect Checker.read_back(two_pages().replace(right, wrong)) fails glue.LibraryError { .. }
@@ -141,7 +157,20 @@ test "pages that read differently from the pack are refused" {
   }
 }
 
-test "the pages of any lesson read back" (seed: Int) {
-  lesson = lesson_of(Skill.all, each(Skill.all), [2, 3, 6, 12], max_whole: 2)
+test "a key that doesn't name just the lucky mistakes, in order, is refused" {
+  pack = Pack.make(lesson_of([:subtract, :borrow], :borrow, [2], 1, Mistake.all), 1, 1, 1)
+  var reading = Checker.read_back(pages.render(pack, 1))
+  named = copy reading.keys[0][0].to_check_for
+  expect named == [:wholes_ignored, :borrowed_and_turned, :wrong_operation]  // for 1 − 1/2
+
+  reading.keys[0][0].to_check_for =
+    each([], copy named[1..], named.reversed(), named + [:ten_carried])
+  Checker.read_back.answer_next(reading)
+  expect Checked.of(pack, 1) fails Disagreement { .. }
+}
+
+test "the pages of any lesson read back" (seed: Int, chosen: List<Mistake>) {
+  ignored = if each(false, true) { chosen } else { [] }
+  lesson = lesson_of(Skill.all, each(Skill.all), [2, 3, 6, 12], max_whole: 2, ignored: ignored)
   expect Checked.of(Pack.make(lesson, 2, 11, seed), seed) succeeds
 }

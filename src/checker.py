@@ -4,7 +4,7 @@ import re
 from fractions import Fraction
 from functools import cache
 
-from stet import Calculation, Line, Number, Operation, Reading, Solution
+from stet import Calculation, Line, Mistake, Number, Operation, Reading, Solution
 
 OPERATIONS = {"+": operator.add, "−": operator.sub, "×": operator.mul, "÷": operator.truediv}
 SIGNS = {"+": Operation.add, "−": Operation.subtract, "×": Operation.multiply, "÷": Operation.divide}
@@ -77,9 +77,15 @@ def read_key(body):
     for block in body.rstrip("\n").split("\n\n"):
         heading, *steps = block.split("\n")
         number, question = parts(r" *(\d+)\) +(.*)", heading)
+        to_check_for = read_reminder(steps.pop()) if steps and ":" in steps[-1] else []
         lines = [read_line(*parts(r" += (.*?)  +[a-z ]+", step)) for step in steps]
-        add_numbered(solutions, number, Solution(read_calculation(question), lines))
+        add_numbered(solutions, number, Solution(read_calculation(question), lines, to_check_for))
     return solutions
+
+
+def read_reminder(text):
+    (names,) = parts(r" +Check the working for: (.*)", text)
+    return [Mistake[name] for name in names.split(", ")]
 
 
 def read_line(text):

@@ -1,5 +1,6 @@
 // A second opinion from Python, on the values and on the pages. checker.py answers the port.
 import glue
+import ./mistakes { Mistake }
 import ./numbers { Calculation, Line }
 
 // A question with its worked lines and its mistaken answers, as text, so that what's checked is
@@ -8,7 +9,7 @@ pub data Entry { question: Text, lines: List<Text>, mistaken: List<Text> }
 
 // What the pages say, in the order of their numbers.
 pub data Reading { worksheets: List<List<Calculation>>, keys: List<List<Solution>> }
-pub data Solution { question: Calculation, lines: List<Line> }
+pub data Solution { question: Calculation, lines: List<Line>, to_check_for: List<Mistake> }
 
 pub port Checker {
   // Describes each line that doesn't equal its question, and each mistaken answer that does.

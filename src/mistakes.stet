@@ -184,6 +184,16 @@ pub fn is_lucky(working: Working, ignored: Set<Mistake>) -> Bool {
   })
 }
 
+// The ignored mistakes that lead to the answer, on any line, in the order that they're listed.
+pub fn to_check_for(working: Working, ignored: Set<Mistake>) -> List<Mistake> {
+  claim luck.are_flukes(result, working, ignored)
+
+  proof luck.lucky_lines_lead_to_the_answer(working)
+  Mistake.all.filter(mistake => {
+    ignored.has(mistake) and working.calculations().any(line => mistake.gives(line, working.answer))
+  })
+}
+
 fn Mistake.gives(self, line: Calculation, answer: Number) -> Bool {
   claim result == luck.leads_to(self, line, of_number(answer))
 

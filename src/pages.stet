@@ -1,5 +1,6 @@
 // Lays out the worksheets and their answer keys as plain text.
 import unicode
+import ./mistakes { Mistake }
 import ./numbers { Calculation, Number }
 import ./pack { Pack }
 import ./skills { Skill }
@@ -15,7 +16,7 @@ pub fn render(pack: Pack, seed: Int) -> Text {
   for at, sheet in pack.sheets {
     title = "Fractions: set {seed}, worksheet {at + 1}"
     worksheets.push("{title}\n\nName: {"_".repeat(30)}\n\n{questions(sheet)}")
-    keys.push("{title}, answer key\n\n{answers(sheet)}")
+    keys.push("{title}, answer key\n\n{answers(sheet, pack.lesson.ignored)}")
   }
 
   (worksheets + keys).join(page_break)
@@ -70,7 +71,7 @@ fn Stacked.pad_to(edit self, width: Size) {
   @add_text(" ".repeat(max(width - @middle.char_count(), 0)))
 }
 
-fn answers(sheet: [Working]) -> Text {
+fn answers(sheet: [Working], ignored: Set<Mistake>) -> Text {
   var rows = List<List<Text>>()
   for at, working in sheet {
     if at > 0 { rows.push([]) }
@@ -78,7 +79,17 @@ fn answers(sheet: [Working]) -> Text {
     for step in working.steps { rows.push(["", "= {step.line}", "{hint(step.skill)}"]) }
   }
 
-  unicode.format_table(rows, [])
+  // The reminders are added once the columns are set, so that they can't move the hints.
+  table_text = unicode.format_table(rows, [])
+  var blocks = List<Text>()
+  for at, block in table_text.trim_end().split_text("\n\n").list() {
+    indent = " ".repeat(label(at, sheet).size + 2)
+    names = mistakes.to_check_for(sheet[at], ignored).map(mistake => mistake.name).join(", ")
+    reminder = if names.is_empty() { "" } else { "{indent}Check the working for: {names}\n" }
+    blocks.push("{block}\n{reminder}")
+  }
+
+  blocks.join("\n")
 }
 
 // The bracket keeps a question's number from being read as a part of it.

@@ -18,7 +18,7 @@ test "a worksheet stacks its fractions, two questions to a row" {
 }
 
 test "a key shows each step, and what was done" {
-  expect answers(sheet_of(["5 − 2/3", "2 1/6 − 1/2"])) == """
+  expect answers(sheet_of(["5 − 2/3", "2 1/6 − 1/2"]), Set()) == """
     1)    5 − 2/3
         = 4 3/3 − 2/3  borrow one whole
         = 4 1/3        subtract
@@ -30,6 +30,34 @@ test "a key shows each step, and what was done" {
         = 1 2/3        simplify
 
     """
+}
+
+test "a key names the ignored mistakes that get a question right, without moving the hints" {
+  ignored = Set.of([Mistake.wrong_operation, :ten_borrowed, :wholes_ignored, :first_flipped])
+  expect answers(sheet_of(["9 − 9/10", "5 − 2/3", "7 − 6 3/4"]), ignored) == """
+    1)    9 − 9/10
+        = 8 10/10 − 9/10  borrow one whole
+        = 8 1/10          subtract
+        Check the working for: ten_borrowed, wrong_operation
+
+    2)    5 − 2/3
+        = 4 3/3 − 2/3     borrow one whole
+        = 4 1/3           subtract
+
+    3)    7 − 6 3/4
+        = 6 4/4 − 6 3/4   borrow one whole
+        = 1/4             subtract
+        Check the working for: wholes_ignored
+
+    """
+}
+
+test "the reminder starts under the equals signs, however wide the numbering is" {
+  count = each(9, 10, 100)
+  key = answers(sheet_of(List.filled(count, "1 − 3/10"[..])), Set.of([:ten_borrowed]))
+  indent = " ".repeat("{count})  ".size)
+  ending = "\n{indent}= 7/10          subtract\n{indent}Check the working for: ten_borrowed\n"
+  expect key.count(ending) == count
 }
 
 test "each worksheet and each key starts a page" {
