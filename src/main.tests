@@ -102,6 +102,194 @@ test "a wrong option is refused" with scenarios {
   })
 }
 
+test "ignoring ten_borrowed lets a class borrow in tenths" with scenarios {
+  with_tool(() => {
+    tenths = "{borrowing} --denominators 10 --ignore-mistakes ten_borrowed"
+    result = run_command("{tenths} --sheets 1 --questions 35")
+    expect result.exit_code == 0 and result.stderr == "" and not result.stdout.contains("9 − 9/10")
+    expect result.stdout.count("Check the working for: ten_borrowed\n") == 35
+    expect run_command("{tenths} --sheets 36 --questions 1") == refusal(
+      1,
+      "nothing was printed. Only 35 questions qualify, and the 36 sheets have to match without sharing any. Try more skills or denominators, or fewer sheets.",
+    )
+  })
+}
+
+test "a mistake that isn't ignored still rules a question out" with scenarios {
+  with_tool(() => {
+    lesson = "make --skills subtract,unrelated --focus unrelated --denominators 2,3,6 --sheets 1 --questions 1"
+    expect run_command("{lesson} --ignore-mistakes bottoms_multiplied,wrong_operation")
+      == refusal(1, "nothing was printed. No question qualifies. Try more skills or denominators.")
+  })
+}
+
+test "all the mistakes can be ignored, in any order" with scenarios {
+  with_tool(() => {
+    tenths = "{borrowing} --denominators 10 --sheets 1 --questions 36 --seed 1"
+    names = Mistake.all.map(mistake => mistake.name)
+    result = run_command("{tenths} --ignore-mistakes {names.join(",")}")
+    expect result.exit_code == 0 and result.stderr == "" and result.stdout.contains("9 − 9/10")
+    expect run_command("{tenths} --ignore-mistakes {names.reversed().join(",")}") == result
+  })
+}
+
+test "the key names each ignored mistake once, in the listed order" with scenarios {
+  with_tool(() => {
+    lesson = "{borrowing} --denominators 2 --max-whole 1 --sheets 1 --questions 1 --seed 1"
+    worksheet = """
+      Fractions: set 1, worksheet 1
+
+      Name: ______________________________
+
+
+                 1
+      1)   1  −  ─  =
+                 2
+
+
+      """
+    key = """
+      Fractions: set 1, worksheet 1, answer key
+
+      1)    1 − 1/2
+          = 2/2 − 1/2  borrow one whole
+          = 1/2        subtract
+          Check the working for: wholes_ignored, borrowed_and_turned, wrong_operation
+
+      """
+    expect run_command(
+      "{lesson} --ignore-mistakes wrong_operation,borrowed_and_turned,wholes_ignored,wrong_operation"
+    ) == CommandResult { exit_code: 0, stdout: "{worksheet}\x0c{key}" }
+  })
+}
+
+test "the key leaves out an ignored mistake that doesn't get the question right" with scenarios {
+  with_tool(() => {
+    lesson = "{borrowing} --denominators 2 --max-whole 2 --sheets 1 --questions 2 --seed 2"
+    worksheet = """
+      Fractions: set 2, worksheet 1
+
+      Name: ______________________________
+
+
+                 1
+      1)   2  −  ─  =
+                 2
+
+
+      """
+    key = """
+      Fractions: set 2, worksheet 1, answer key
+
+      1)    2 − 1/2
+          = 1 2/2 − 1/2  borrow one whole
+          = 1 1/2        subtract
+          Check the working for: borrowed_and_turned
+
+      """
+    expect run_command("{lesson} --ignore-mistakes borrowed_and_turned,ten_borrowed")
+      == CommandResult {
+        exit_code: 0,
+        stdout: "{worksheet}\x0c{key}",
+        stderr: "worksheets: each sheet has 1 question, not 2. Only 1 question qualifies. Try more skills or denominators.\n",
+      }
+  })
+}
+
+test "only a question that an ignored mistake gets right has a reminder" with scenarios {
+  with_tool(() => {
+    lesson = "make --skills multiply,divide,improper,carry --focus divide --denominators 3 --max-whole 2 --sheets 1 --questions 3 --seed 3"
+    worksheet = """
+      Fractions: set 3, worksheet 1
+
+      Name: ______________________________
+
+
+           1     1                                 2     1
+      1)   ─  ÷  ─  =                         2)   ─  ÷  ─  =
+           3     3                                 3     3
+
+
+                 1
+      3)   2  ÷  ─  =
+                 3
+
+
+      """
+    key = """
+      Fractions: set 3, worksheet 1, answer key
+
+      1)    1/3 ÷ 1/3
+          = 1/3 × 3/1  flip the divisor
+          = 3/3        multiply
+          = 1          take out the wholes
+          Check the working for: first_flipped
+
+      2)    2/3 ÷ 1/3
+          = 2/3 × 3/1  flip the divisor
+          = 6/3        multiply
+          = 2          take out the wholes
+
+      3)    2 ÷ 1/3
+          = 2/1 ÷ 1/3  write as fractions
+          = 2/1 × 3/1  flip the divisor
+          = 6/1        multiply
+          = 6          take out the wholes
+
+      """
+    expect run_command("{lesson} --ignore-mistakes first_flipped")
+      == CommandResult { exit_code: 0, stdout: "{worksheet}\x0c{key}" }
+  })
+}
+
+test "a mistake that's lucky on several lines is named once" with scenarios {
+  with_tool(() => {
+    lesson = "make --skills multiply,divide,improper,carry --focus divide --denominators 2 --max-whole 1 --sheets 1 --questions 2 --seed 4"
+    worksheet = """
+      Fractions: set 4, worksheet 1
+
+      Name: ______________________________
+
+
+           1                                             1
+      1)   ─  ÷  1  =                         2)   1  ÷  ─  =
+           2                                             2
+
+
+      """
+    key = """
+      Fractions: set 4, worksheet 1, answer key
+
+      1)    1/2 ÷ 1
+          = 1/2 ÷ 1/1  write as fractions
+          = 1/2 × 1/1  flip the divisor
+          = 1/2        multiply
+          Check the working for: wrong_operation
+
+      2)    1 ÷ 1/2
+          = 1/1 ÷ 1/2  write as fractions
+          = 1/1 × 2/1  flip the divisor
+          = 2/1        multiply
+          = 2          take out the wholes
+          Check the working for: wrong_operation
+
+      """
+    expect run_command("{lesson} --ignore-mistakes wrong_operation")
+      == CommandResult { exit_code: 0, stdout: "{worksheet}\x0c{key}" }
+  })
+}
+
+test "an unknown mistake or an empty list is refused" with scenarios {
+  with_tool(() => {
+    for list in [" ten_borrowed,tenths", "=", "=,", ""] {
+      result = run_command("{borrowing} --ignore-mistakes{list}")
+      expect result.exit_code == 2
+        and result.stdout == ""
+        and result.stderr.contains("--ignore-mistakes")
+    }
+  })
+}
+
 test "the skills and the mistakes are listed" with scenarios {
   with_tool(() => {
     expect run_command("skills").stdout.lines().size == Skill.all.size

@@ -1,6 +1,7 @@
 // The command line.
 import cli
 import ./lesson { Denominator, Lesson, MaxWhole }
+import ./mistakes { Mistake }
 import ./pack { Count }
 import ./skills { Skill }
 
@@ -8,7 +9,7 @@ import ./skills { Skill }
 pub type Command =
   | make(Make)  // print worksheets and their answer keys
   | skills      // list the skills
-  | mistakes    // list the mistaken methods, which get no question right
+  | mistakes    // list the mistaken methods, which get no question right unless they're ignored
 
 pub Command is cli.Cli
 
@@ -21,10 +22,15 @@ pub data Make {
   denominators: Denominators = Denominators { list: [2, 3, 4, 5, 6, 8, 10, 12] },
   max_whole: MaxWhole = 9,  // the largest whole number in a question
   seed: Int?,               // the set number of worksheets to print again
+  // the mistakes that may get a question right, as in ten_borrowed,ten_carried. The key says where
+  ignore_mistakes: Mistakes?,
 } where skills.list.has(focus), "--focus has to be one of --skills"
 
 pub Make is cli.Cli {
-  skills as "--skills LIST", focus as "--focus SKILL", denominators as "--denominators LIST"
+  skills as "--skills LIST",
+  focus as "--focus SKILL",
+  denominators as "--denominators LIST",
+  ignore_mistakes as "--ignore-mistakes LIST"
 }
 
 pub spec fn Make.asks_for(self, lesson: Lesson) -> Bool {
@@ -33,6 +39,9 @@ pub spec fn Make.asks_for(self, lesson: Lesson) -> Bool {
     and (every skill: Skill { lesson.skills.has(skill) == @skills.list.has(skill) })
     and (every bottom: Int {
       lesson.denominators.has(bottom) == @denominators.list.has(bottom)
+    })
+    and (every mistake: Mistake {
+      lesson.ignored.has(mistake) == (@ignore_mistakes is some(named) and named.list.has(mistake))
     })
 }
 
@@ -44,6 +53,7 @@ pub fn Make.lesson(self) -> Lesson {
     focus: @focus,
     denominators: Set.of(@denominators.list),
     max_whole: @max_whole,
+    ignored: if @ignore_mistakes is some(named) { Set.of(named.list) } else { Set() },
   }
 }
 
@@ -60,6 +70,22 @@ pub Skills is FromText {
     var list = List<Skill>()
     for name in text.split(',') { list.push(try Skill.from_name(name.trim())) }
     Skills { list }
+  }
+}
+
+pub data Mistakes { list: List<Mistake> }
+
+pub Mistakes is Shown {
+  fn text(self) -> Text { @list.map(mistake => mistake.name).join(",") }
+}
+
+pub Mistakes is FromText {
+  misfit = "has to be names that `worksheets mistakes` lists, with commas between them"
+
+  fn read(text: Str) -> Mistakes? {
+    var list = List<Mistake>()
+    for name in text.split(',') { list.push(try Mistake.from_name(name.trim())) }
+    Mistakes { list }
   }
 }
 
