@@ -8,11 +8,15 @@ import random
 import re
 import subprocess
 from collections import Counter, namedtuple
+from concurrent.futures import ThreadPoolExecutor
 from fractions import Fraction
 from functools import cache
 
 OPERATIONS = {"+": operator.add, "−": operator.sub, "×": operator.mul, "÷": operator.truediv}
 SKILLS = "add subtract multiply divide mixed related unrelated borrow carry improper simplify".split()
+MISTAKES = """bottoms_combined bottoms_multiplied tops_unchanged larger_bottom_kept renamed_by_adding wholes_ignored
+    smaller_from_larger borrowed_and_turned whole_not_reduced ten_borrowed ten_carried bottom_kept parts_multiplied
+    whole_added_to_top first_flipped wrong_operation""".split()
 
 EFFORTS = dict(zip(SKILLS, [1, 1, 1, 2, 2, 2, 4, 3, 2, 2, 2]))
 HINTS = {
@@ -94,44 +98,49 @@ def difficulty(a, sign, b):
 
 
 def mistaken_answers(a, sign, b):
+    """Yields each mistake with each answer that it leads to."""
     x, y, operation = a.value, b.value, OPERATIONS[sign]
     for other, answers in {"+": [x + y], "−": [abs(x - y)], "×": [x * y], "÷": [x / y, y / x]}.items():
         if other != sign:
-            yield from answers
+            yield from (("wrong_operation", answer) for answer in answers)
 
     bottom = working_bottom(a, sign, b)
     wholes = operation(a.whole, b.whole) if sign in "+−" else 0
     top = (operation(x, y) - wholes) * bottom
     if sign != "−" and top >= max(bottom, 10):
-        yield wholes + top // 10 + top % 10 / bottom
+        yield "ten_carried", wholes + top // 10 + top % 10 / bottom
 
     if sign in "×÷":
         if a.is_mixed or b.is_mixed:
-            yield operation(a.part or x, b.part or y)
-            yield operation(Fraction(a.whole + a.top, a.bottom), Fraction(b.whole + b.top, b.bottom))
+            yield "wholes_ignored", operation(a.part or x, b.part or y)
+            yield "whole_added_to_top", operation(*(Fraction(n.whole + n.top, n.bottom) for n in (a, b)))
         if a.bottom == b.bottom > 1:
-            yield operation(Fraction(a.improper_top), b.improper_top) / a.bottom
+            yield "bottom_kept", operation(Fraction(a.improper_top), b.improper_top) / a.bottom
         if sign == "×" and a.is_mixed and b.is_mixed:
-            yield a.whole * b.whole + a.part * b.part
+            yield "parts_multiplied", a.whole * b.whole + a.part * b.part
         if sign == "÷":
-            yield y / x
+            yield "first_flipped", y / x
         return
 
-    parts = []  # what the fractions come to, beside the wholes
+    parts = {}  # what the fractions come to, beside the wholes
     if a.top and b.top:
         tops = operation(a.top, b.top)
-        bottoms = [a.bottom * b.bottom, abs(operation(a.bottom, b.bottom))]
+        bottoms = {"bottoms_multiplied": a.bottom * b.bottom, "bottoms_combined": abs(operation(a.bottom, b.bottom))}
         if a.bottom != b.bottom:
-            bottoms += [bottom, max(a.bottom, b.bottom)]
-            parts.append(Fraction(operation(a.top + bottom - a.bottom, b.top + bottom - b.bottom), bottom))
-        parts += [Fraction(tops, under) for under in bottoms if under]
-    yield from (wholes + turned for part in parts for turned in (part, abs(part)))
+            bottoms |= {"tops_unchanged": bottom, "larger_bottom_kept": max(a.bottom, b.bottom)}
+            renamed_tops = operation(a.top + bottom - a.bottom, b.top + bottom - b.bottom)
+            parts["renamed_by_adding"] = Fraction(renamed_tops, bottom)
+        parts |= {mistake: Fraction(tops, under) for mistake, under in bottoms.items() if under}
+    yield from ((mistake, wholes + turned) for mistake, part in parts.items() for turned in (part, abs(part)))
     if a.whole or b.whole:
-        yield abs(operation(a.part, b.part))
+        yield "wholes_ignored", abs(operation(a.part, b.part))
     if sign == "−" and a.part < b.part:
         gap = b.part - a.part
         ten = Fraction(10, bottom) - gap
-        yield from (wholes + gap, wholes - 1 + gap, wholes + 1 - gap, wholes - 1 + ten, wholes - 1 + abs(ten))
+        yield "smaller_from_larger", wholes + gap
+        yield "borrowed_and_turned", wholes - 1 + gap
+        yield "whole_not_reduced", wholes + 1 - gap
+        yield from (("ten_borrowed", wholes - 1 + turned) for turned in (ten, abs(ten)))
 
 
 def calculations(a, sign, b):
@@ -152,8 +161,12 @@ def calculations(a, sign, b):
 
 
 @cache
-def is_lucky(line):
-    return value(line) in mistaken_answers(*line)
+def lucky_on(line):
+    return {mistake for mistake, answer in mistaken_answers(*line) if answer == value(line)}
+
+
+def lucky_mistakes(lines):
+    return {mistake for line in lines if len(line) == 3 for mistake in lucky_on(line)}
 
 
 def is_in_tables(a, sign, b):
@@ -172,7 +185,7 @@ def is_candidate(a, sign, b):
 
 
 def fair_questions(denominators, max_whole):
-    """Maps each question with no awkward denominator and no lucky mistake to the skills it needs."""
+    """Maps each question with no awkward denominator to the skills it needs and the mistakes that get it right."""
     wholes = range(max_whole + 1)
     numbers = [Number(whole, 0, 1) for whole in wholes[1:]]
     numbers += [Number(whole, top, bottom) for whole in wholes for bottom in denominators for top in range(1, bottom)]
@@ -181,8 +194,7 @@ def fair_questions(denominators, max_whole):
         _, sign, b = question
         bottoms = {working_bottom(*question), value(question).denominator, b.improper_top if sign == "÷" else 1}
         if bottoms <= {1, *denominators} and is_candidate(*question):
-            if not any(map(is_lucky, calculations(*question))):
-                fair[unordered(question)] = needs(*question)
+            fair[unordered(question)] = needs(*question), lucky_mistakes(calculations(*question))
     return fair
 
 
@@ -197,47 +209,58 @@ def read_worksheet(page):
     return questions
 
 
-def read_key(page):
+def read_key(page, ignored):
     """Checks each worked answer, and returns the questions."""
     questions = []
     for block in page.strip().split("\n\n")[1:]:
         question, *lines = [read_line(text) for text in re.findall(r"[)=] +(.*?)(?:  |$)", block, re.M)]
         assert all(value(line) == value(question) for line in lines), block
-        assert not any(is_lucky(line) for line in [question, *lines] if len(line) == 3), block
+        lucky = lucky_mistakes([question, *lines])
+        assert lucky <= set(ignored), block
+        steps = block.split("\n")[1:]
+        if lucky:
+            indent = " " * steps[0].index("=")
+            names = ", ".join(sorted(lucky, key=MISTAKES.index))
+            assert steps.pop() == f"{indent}Check the working for: {names}", block
         assert all(is_in_tables(*line) for line in [question, *lines] if len(line) == 3), block
         (answer,) = lines[-1]
         assert answer.part < 1 and answer.part.denominator == answer.bottom, block
-        hinted = [HINTS[line.split("  ")[-1].strip()] for line in block.split("\n")[1:]]
+        hinted = [HINTS[line.split("  ")[-1].strip()] for line in steps]
         assert hinted == sorted(needs(*question) - {"mixed"}, key=STEP_ORDER.index), block
         questions.append(question)
     return questions
 
 
-def printed_sheets(options):
+def printed_sheets(options, ignored):
     """Returns the sheets, and what the teacher was told."""
+    if ignored:
+        options += f" --ignore-mistakes {','.join(ignored)}"
     run = subprocess.run([os.environ["PROGRAM"], "make", *options.split()], capture_output=True, encoding="utf-8")
     if run.returncode == 1 and run.stdout == "" and "nothing was printed" in run.stderr:
         return [], run.stderr
     assert run.returncode == 0, (options, run.stderr)
     pages = run.stdout.split("\f")
     sheets = [[*map(unordered, read_worksheet(page))] for page in pages[: len(pages) // 2]]
-    assert [*map(read_worksheet, pages[: len(sheets)])] == [*map(read_key, pages[len(sheets) :])], options
+    keys = [read_key(page, ignored) for page in pages[len(sheets) :]]
+    assert [*map(read_worksheet, pages[: len(sheets)])] == keys, options
+    assert not any("Check" in page for page in pages[: len(sheets)]), options
     return sheets, run.stderr
 
 
-def check_lesson(fair, skills, focus, options):
+def check_lesson(fair, skills, focus, options, ignored=()):
     expected = {
         question
-        for question, needed in fair.items()
+        for question, (needed, lucky) in fair.items()
         if focus in needed and needed <= set(skills) and (focus != "multiply" or question[1] == "×")
+        if lucky <= set(ignored)
     }
     options += f" --skills {','.join(skills)} --focus {focus}"
 
     # One endless sheet has each qualifying question once, and nothing else.
-    everything = sum(printed_sheets(f"{options} --sheets 1 --questions 1000000")[0], [])
+    everything = sum(printed_sheets(f"{options} --sheets 1 --questions 1000000", ignored)[0], [])
     assert sorted(everything) == sorted(expected), (options, list(set(everything) ^ expected)[:5])
 
-    sheets, message = printed_sheets(options)
+    sheets, message = printed_sheets(options, ignored)
     dealt = sum(sheets, [])
     assert len(set(dealt)) == len(dealt) and set(dealt) <= expected, options
     if len(expected) >= 100:
@@ -256,15 +279,27 @@ def check_lesson(fair, skills, focus, options):
         assert (f"Only {len(expected)} question" if expected else "No question") in message, (options, message)
 
 
-def main():
-    rng = random.Random(1)
+def lessons():
+    rng, mistakes_rng = random.Random(1), random.Random(2)
     for denominators, max_whole in [([2, 3, 4, 5, 6, 8, 10, 12], 4), ([2, 3, 5, 7, 9, 14, 15], 2), ([3, 4], 9)]:
         fair = fair_questions(denominators, max_whole)
         options = f"--denominators {','.join(map(str, denominators))} --max-whole {max_whole} --seed 1"
         for focus in SKILLS:
-            check_lesson(fair, SKILLS, focus, options)
+            yield fair, SKILLS, focus, options
             for _ in range(3):
-                check_lesson(fair, [skill for skill in SKILLS if skill == focus or rng.random() < 0.6], focus, options)
+                yield fair, [skill for skill in SKILLS if skill == focus or rng.random() < 0.6], focus, options
+
+            # Ignoring mistakes lets in just the questions that only those get right, and no other skill.
+            skills = [skill for skill in SKILLS if skill == focus or mistakes_rng.random() < 0.8]
+            yield fair, skills, focus, options, mistakes_rng.sample(MISTAKES, 8)
+        for focus in ["add", "subtract", "multiply", "divide"]:
+            yield fair, SKILLS, focus, options, MISTAKES
+
+
+def main():
+    # Most of the time goes in waiting for the program.
+    with ThreadPoolExecutor(3) as pool:
+        list(pool.map(lambda lesson: check_lesson(*lesson), lessons()))
 
 
 main()
