@@ -128,9 +128,10 @@ fn mistaken_answers(line: Calculation, ignored: Set<Mistake>) -> List<Text> {
     ignored.has(mistake) or every attempt in mistake.attempts(line) { result.has(as_text(attempt)) }
   }
 
-  Mistake.all
-    .filter(mistake => not ignored.has(mistake))
-    .flat_map(mistake => mistake.attempts(line).map(attempt => as_text(attempt)))
+  Mistake.all.flat_map(mistake => {
+    attempts = if ignored.has(mistake) { List<Attempt>() } else { mistake.attempts(line) }
+    attempts.map(attempt => as_text(attempt))
+  })
 }
 
 fn as_text(attempt: Attempt) -> Text { "{attempt.top}/{attempt.bottom}" }

@@ -188,10 +188,26 @@ pub fn is_lucky(working: Working, ignored: Set<Mistake>) -> Bool {
 pub fn to_check_for(working: Working, ignored: Set<Mistake>) -> List<Mistake> {
   claim luck.are_flukes(result, working, ignored)
 
+  var found = List<Mistake>()
+  for done, mistake in Mistake.all {
+    invariant every other: Mistake {
+      found.has(other)
+        == (Int(other) < done and ignored.has(other) and luck.gets_a_line_right(other, working))
+    }
+
+    invariant every at in 1..found.size { Int(found[at - 1]) < Int(found[at]) }
+
+    if ignored.has(mistake) and mistake.is_lucky_in(working) { found.push(mistake) }
+  }
+
+  found
+}
+
+fn Mistake.is_lucky_in(self, working: Working) -> Bool {
+  claim result == luck.gets_a_line_right(self, working)
+
   proof luck.lucky_lines_lead_to_the_answer(working)
-  Mistake.all.filter(mistake => {
-    ignored.has(mistake) and working.calculations().any(line => mistake.gives(line, working.answer))
-  })
+  working.calculations().any(line => @gives(line, working.answer))
 }
 
 fn Mistake.gives(self, line: Calculation, answer: Number) -> Bool {
