@@ -142,6 +142,43 @@ pub proof fn repeats_qualify_together(lesson: Lesson, a: Working, b: Working) {
   if a.question != b.question { values.turning_keeps_answer(a.question) }
 }
 
+// Ignoring more mistakes loses no question, and gains only ones that they get right. Those keep to
+// the skills and the denominators of the stricter lesson.
+pub proof fn ignoring_only_excuses_luck(strict: Lesson, lenient: Lesson, working: Working) {
+  require identical(lenient, Lesson { ..strict, ignored: lenient.ignored })
+  require every mistake in strict.ignored { lenient.ignored.has(mistake) }
+
+  claim if strict.qualifies(working) { lenient.qualifies(working) }
+  claim if lenient.qualifies(working) {
+    strict.keeps_to_skills(working) and strict.keeps_to_denominators(working)
+  }
+
+  claim if lenient.qualifies(working) and not strict.qualifies(working) {
+    any mistake in lenient.ignored {
+      not strict.ignored.has(mistake) and luck.gets_a_line_right(mistake, working)
+    }
+  }
+}
+
+// A teacher who reads the working only where the key says to passes no listed mistake, and is never
+// sent to look for one that would show in the answer.
+pub proof fn no_fluke_goes_unnamed(lesson: Lesson, working: Working, named: [Mistake]) {
+  require lesson.qualifies(working), luck.are_flukes(named, working, lesson.ignored)
+
+  claim every mistake: Mistake {
+    named.has(mistake) == luck.gets_a_line_right(mistake, working)
+  }
+
+  // Borrowing in tenths, as in 4 1/10 − 3/10, always comes with its reminder.
+  spec (left, right) = (working.question.left, working.question.right)
+  spec is_in_tenths = left.bottom == 10 and right.bottom == 10
+  claim if working.question.operation == :subtract and is_in_tenths and left.top < right.top {
+    named.has(:ten_borrowed)
+  }
+
+  luck.known_flukes_are_caught(working.question)
+}
+
 // What a teacher would least want to find on a sheet, in terms of the question's own numbers.
 pub proof fn no_child_is_ambushed(lesson: Lesson, working: Working) {
   require lesson.qualifies(working)
