@@ -1,5 +1,5 @@
 # Fraction Worksheet Maker
-Prints fraction worksheets that need only the skills a class has learned. Each has a worked answer key, and no question that a listed mistake gets right by luck.
+Prints fraction worksheets that need only the skills a class has learned. Each has a worked answer key, and no question that a listed mistake gets right by luck, unless you choose to ignore that mistake.
 
 Build it with `stet build`, which needs Python 3.11 or later and a C compiler. That writes tmp/main, and the folder tmp/main.foreign that has to stay beside it.
 
@@ -22,11 +22,24 @@ The first `make` gives three sheets of twenty questions such as 5 − 2/3. Addin
 | `--sheets` | Worksheets, which share no question | 3 |
 | `--denominators` | Those allowed anywhere in the working, from 2 to 100 | 2-6,8,10,12 |
 | `--max-whole` | The largest whole number in a question, from 1 to 9 | 9 |
+| `--ignore-mistakes` | Names from `mistakes`, with commas between them, that rule no question out | none |
 | `--seed` | A set number from a sheet's title. With the same options and the same version of the program, it prints that set again | random |
 
 If too few questions qualify, the sheets are shorter, and a message on standard error says why. The exit code is 1 if they would be empty, 2 for a wrong option or a missing main.foreign, and 3 if Python's check fails or the output can't be written.
 
 Every candidate is tried. That takes about a tenth of a second with the default denominators, and up to about half a minute with every skill and `--denominators 2-100`.
+
+## Ignoring a mistake
+Some lessons can't avoid a mistake. In tenths, "borrows ten" gets every borrowing question right, so there are none unless you ignore it:
+
+    tmp/main make --skills subtract,borrow --focus borrow --denominators 10 --ignore-mistakes ten_borrowed --sheets 1
+
+Then 35 questions qualify. Every other mistake still counts, so 9 − 9/10 stays out, since multiplying also gives its answer. Where an ignored mistake gets a question right, the key tells you to read the child's working, and the worksheet shows no sign of it:
+
+    1)    1 − 3/10
+        = 10/10 − 3/10  borrow one whole
+        = 7/10          subtract
+        Check the working for: ten_borrowed
 
 ## How far you can rely on it
 **Proved,** from the options once they've been read, as far as the questions and lines that are handed to the page layout:
@@ -34,7 +47,9 @@ Every candidate is tried. That takes about a tenth of a second with the default 
 - Every question needs the emphasized skill, and none that you didn't choose. The skills are the ones that the question's own numbers call for. A sum or a difference is worked in the lowest common denominator, and a fraction is reduced only on a `simplify` step.
 - No line has a denominator that you didn't allow, apart from 1, and no question has a whole number above `--max-whole`.
 - No line multiplies a top above 12, even after a divisor is flipped.
-- No listed mistake gets a question right, whether it's made on the question or on a later line of its key. The methods are written out a second time, for the proof, in src/luck.stet, and the program finds just the answers that they give. Whether children make those mistakes in that way is a judgment.
+- No listed mistake that you haven't ignored gets a question right, whether it's made on the question or on a later line of its key. The methods are written out a second time, for the proof, in src/luck.stet, and the program finds just the answers that they give. Whether children make those mistakes in that way is a judgment.
+- The mistakes to check for under a question are just the ignored ones that get it right, on any line. Each comes once, in the order of `mistakes`.
+- Ignoring a mistake lets in only questions that it gets right, and never a skill or a denominator that you didn't choose. Every question that qualified before still does.
 - No question appears twice in a run, even as a sum or a product that's turned around.
 - Each question has the same difficulty score as the one in its place on the other sheets, and the scores never fall along a sheet.
 - You get the number of sheets that you asked for, with no more questions than you asked for. They're shorter, or there are none, only if no difficulty has another qualifying question for each sheet. That counts every question that the rules in NOTES.md allow.
@@ -43,15 +58,15 @@ Every candidate is tried. That takes about a tenth of a second with the default 
 The proofs are about runs that finish. They don't rule out a crash, as from running out of memory.
 
 **Checked on every run,** by Python, whose code is only tested:
-- The fractions module finds that each line of a key equals the question, and that no mistaken answer does. It's given the mistaken answers, and doesn't work them out.
-- Python reads the finished pages back, stacked fractions included. Each question has to be the one that the proofs cover, under the same number on the worksheet and on its key, and the key has to have exactly its lines.
+- The fractions module finds that each line of a key equals the question, and that no mistaken answer does, apart from those of the mistakes that you ignored. It's given the mistaken answers, and doesn't work them out.
+- Python reads the finished pages back, stacked fractions included. Each question has to be the one that the proofs cover, under the same number on the worksheet and on its key, and the key has to have exactly its lines and its mistakes to check for.
 
-It's proved that Python is sent every line and every mistaken answer, and that `make` prints the pages that passed both checks, and nothing else.
+It's proved that Python is sent every line, and every answer of each mistake that isn't ignored, and that `make` prints the pages that passed both checks, and nothing else.
 
 **Only tested:**
 - Reading the options, and that a set number prints the same set again.
 - The scoring of difficulty, which is a judgment, and that a sheet draws evenly on the scores and fairly on the questions.
-- The order of the steps before the answer, the hints beside them, and the spacing of the pages.
+- The order of the steps before the answer, the hints beside them, and the spacing of the pages, including where the "Check the working for" line starts.
 - The wording of the messages, and their count of the questions that qualify.
 
-test/model.py compares what the program prints with a separate model in Python, for 132 lessons.
+test/model.py compares what the program prints with a separate model in Python, for 177 lessons, of which 45 ignore mistakes. slow/largest_ignoring.sh runs the widest search with all sixteen ignored. Run it by hand in an empty folder, with the built program's full path in `PROGRAM`.
