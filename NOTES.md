@@ -5,18 +5,19 @@ None.
 
 ## Rules that must always hold
 1. Every line of a worked answer equals the question exactly.
-2. No question needs a skill that I didn't choose, or a denominator that I didn't allow, and every question practices the skill that I emphasized. Ignoring a mistake never lets in another skill or denominator.
+2. No question needs a skill that I didn't choose, and every question practices the skill that I emphasized. No question has a denominator outside `--denominators`, and no line of its working has one outside both that and `--working-denominators`, apart from 1. Ignoring a mistake never lets in another skill or denominator.
 3. No mistake that I haven't ignored gets a question right, on any line of its working, even if an ignored one gets it right too.
 4. Under each question, the key names every ignored mistake that gets it right, on any line, and no other. The children's worksheets show no sign of it.
 5. No question appears twice, on one worksheet or on two of a run. If too few qualify, the sheets are shorter, and I'm told.
 6. The worksheets match in difficulty, score for score, even if that shortens them, and each runs from easy to hard.
 7. Nothing is printed unless Python's fractions module agrees with the values, on every line and for every mistake that I haven't ignored, and the pages read back as the questions, lines and named mistakes that were worked.
+8. Advice is true and complete. `make` with a listed change prints sheets of exactly that length, whatever the set number, and no line that README.md calls for is missing.
 
 ## Other rules
 - A question has two numbers above zero, at least one fraction, and an answer above zero. Its fractions are proper.
 - A question's fractions are in lowest terms, unless it's a sum or a difference with one denominator, as in 4/8 − 1/8.
 - A whole number plus a plain fraction, such as 3 + 1/2, isn't set, since it takes no work.
-- In a product or a quotient, each number's top is at most 12 once it's improper, and again once the divisor is flipped, to stay within the times tables. Bottoms are limited only by `--denominators`.
+- In a product or a quotient, each number's top is at most 12 once it's improper, and again once the divisor is flipped, to stay within the times tables. Bottoms are limited only by the two lists of denominators.
 - The working goes in this order: rename to the lowest common denominator or write as fractions, borrow or flip, calculate, take out the wholes, simplify. Nothing is canceled before multiplying.
 - Every answer is finished. So without `simplify` or `carry`, a question that would need it is left out, and isn't left half done.
 - `mixed` is needed only for a mixed number in the question, so 5 − 2/3 takes just `subtract` and `borrow`.
@@ -24,10 +25,15 @@ None.
 - A mistake counts only where the question, or a later line of its working, gives a chance to make it. So `wholes_ignored` rules out 3 − 2 1/4, since the wholes of 2 4/4 − 2 1/4 cancel, but not 1 − 1/4.
 - A mistake is one slip, with the rest done right. If it leaves a top that's too large to take away, both borrowing and taking the smaller from the larger are tried.
 - `--ignore-mistakes` takes any of the names that `mistakes` lists, in any order, and a name that's given twice counts once. An unknown name or an empty list is a wrong option.
-- A question that's let in by ignoring a mistake is scored, drawn and counted like any other.
+- A question that's let in by ignoring a mistake, or by a working denominator, is scored, drawn and counted like any other.
 - The key's "Check the working for:" line ends the worked answer, starts under the equals signs and doesn't move the hints. It names each mistake once, in the order of `mistakes`, and stays one line however long it is.
 - A sum or a product that's turned around is a repeat. Questions that only have the same value or answer aren't.
 - Difficulty is a score for each skill that's needed, plus one for the size of the denominator or the product. A sheet draws as evenly as it can on all the scores.
 - An option that's given twice takes its last value, so lists need commas.
 - Each worksheet and each key starts a page. A long one runs on, and the printer decides where it breaks.
 - A place on the sheets is filled only if every sheet can have a different question of that score. So a few qualifying questions may go unused, even when the sheets are short.
+- `--working-denominators` has the form, the limits and the refusals of `--denominators`, and the lists may overlap.
+- When `make` is short or empty, its message says how many questions qualify and why the sheets are short, and then points to `advise`.
+- `advise` may suggest adding a denominator to `--denominators` that's already a working one, since the questions can then have it too.
+- A suggested `--working-denominators` has my working denominators and all of 2 to N, and no others from `--denominators`.
+- Advice writes each name once, in the order of `skills` or `mistakes`. It writes each denominator once, rising, with three or more in a row as a range: `2,3,5` but `2-4,6`.
