@@ -101,7 +101,7 @@ pub fn starting_with(opening: Opening, lesson: Lesson) -> List<Question> {
   }
 
   parts = fraction_parts(lesson)
-  largest = lesson.denominators.keys().max() else 1
+  largest = (lesson.denominators.keys() + lesson.working_denominators.keys()).max() else 1
   var questions = List<Question>()
   for done, right in parts {
     invariant questions.all_distinct(question => question)
@@ -140,6 +140,7 @@ pub fn starting_with(opening: Opening, lesson: Lesson) -> List<Question> {
 proof fn nothing_wanted_is_skipped(question: Question, lesson: Lesson, largest: Int) {
   require is_wanted(question, lesson), largest >= 1
   require every bottom in lesson.denominators { bottom <= largest }
+  require every bottom in lesson.working_denominators { bottom <= largest }
   claim least_bottom(without_wholes(question)) <= largest
   claim is_written_naturally(without_wholes(question))
 }

@@ -47,6 +47,7 @@ pub fn lesson_of(
   denominators: [Int] = [2, 3, 4, 5, 6, 8, 10, 12],
   max_whole: MaxWhole = 9,
   ignored: [Mistake] = [],
+  working_denominators: [Int] = [],
 ) -> Lesson {
   Lesson {
     skills: Set.of(skills),
@@ -54,5 +55,6 @@ pub fn lesson_of(
     denominators: Set.of(denominators),
     max_whole,
     ignored: Set.of(ignored),
+    working_denominators: Set.of(working_denominators),
   }
 }

@@ -15,7 +15,8 @@ pub data Lesson {
   focus: Skill,
   denominators: Set<Int>,
   max_whole: MaxWhole,
-  ignored: Set<Mistake> = Set(),  // These rule no question out.
+  ignored: Set<Mistake> = Set(),           // These rule no question out.
+  working_denominators: Set<Int> = Set(),  // These are allowed too, but only after the question.
 }
 
 pub fn Lesson.admits(self, working: Working) -> Bool {
@@ -23,7 +24,8 @@ pub fn Lesson.admits(self, working: Working) -> Bool {
 
   practices(working, @focus)
     and Skill.all.all(skill => @skills.has(skill) or not working.needs(skill))
-    and @allows_line(:calculation(working.question))
+    and @allows_in_question(working.question.left)
+    and @allows_in_question(working.question.right)
     and working.steps.all(step => @allows_line(step.line))
     and not mistakes.is_lucky(working, @ignored)
 }
@@ -35,14 +37,19 @@ fn practices(working: Working, focus: Skill) -> Bool {
 
 fn Lesson.allows_line(self, line: Line) -> Bool {
   match line {
-    :calculation(calculation) => @allows(calculation.left) and @allows(calculation.right)
-    :number(number) => @allows(number)
+    :calculation(calculation) =>
+      @allows_in_working(calculation.left) and @allows_in_working(calculation.right)
+    :number(number) => @allows_in_working(number)
   }
 }
 
 // A bottom of 1 is just a whole number, as in 3/1.
-fn Lesson.allows(self, number: Number) -> Bool {
+fn Lesson.allows_in_question(self, number: Number) -> Bool {
   not number.has_fraction() or number.bottom == 1 or @denominators.has(number.bottom)
+}
+
+fn Lesson.allows_in_working(self, number: Number) -> Bool {
+  @allows_in_question(number) or @working_denominators.has(number.bottom)
 }
 
 pub spec fn Lesson.qualifies(self, working: Working) -> Bool {
@@ -64,13 +71,16 @@ spec fn Lesson.keeps_to_skills(self, working: Working) -> Bool {
 }
 
 spec fn Lesson.keeps_to_denominators(self, working: Working) -> Bool {
-  @has_denominators_of(:calculation(working.question))
+  @has_denominator(working.question.left.bottom)
+    and @has_denominator(working.question.right.bottom)
     and every step in working.steps { @has_denominators_of(step.line) }
 }
 
 spec fn Lesson.has_denominators_of(self, line: Line) -> Bool {
   every number in line.numbers() {
-    if number.top > 0 and number.bottom > 1 { @denominators.has(number.bottom) }
+    if number.top > 0 and number.bottom > 1 {
+      @denominators.has(number.bottom) or @working_denominators.has(number.bottom)
+    }
   }
 }
 
@@ -79,13 +89,17 @@ pub spec fn Lesson.has_denominators_for(self, question: Calculation) -> Bool {
   answer = unsimplified(question)
   @has_denominator(question.left.bottom)
     and @has_denominator(question.right.bottom)
-    and @has_denominator(answer.bottom)
-    and @has_denominator(lowest_bottom(answer))
-    and (question.operation != :divide or @has_denominator(of_number(question.right).top))
+    and @works_in(answer.bottom)
+    and @works_in(lowest_bottom(answer))
+    and (question.operation != :divide or @works_in(of_number(question.right).top))
 }
 
 pub spec fn Lesson.has_denominator(self, bottom: Int) -> Bool {
   bottom == 1 or any allowed in @denominators { allowed == bottom }
+}
+
+pub spec fn Lesson.works_in(self, bottom: Int) -> Bool {
+  @has_denominator(bottom) or any allowed in @working_denominators { allowed == bottom }
 }
 
 pub proof fn denominators_go_by_the_question(lesson: Lesson, working: Working) {
@@ -102,18 +116,16 @@ pub proof fn denominators_go_by_the_question(lesson: Lesson, working: Working) {
     prove of_number(question.left).top > 0 and of_number(question.right).top > 0
     prove every step in working.steps {
       if step.skill is :related | :unrelated | :multiply {
-        lesson.has_denominator(unsimplified(question).bottom)
+        lesson.works_in(unsimplified(question).bottom)
       }
     }
 
     prove every step in working.steps {
-      if step.skill == :simplify {
-        lesson.has_denominator(lowest_bottom(unsimplified(question)))
-      }
+      if step.skill == :simplify { lesson.works_in(lowest_bottom(unsimplified(question))) }
     }
 
     prove every step in working.steps {
-      if step.skill == :divide { lesson.has_denominator(of_number(question.right).top) }
+      if step.skill == :divide { lesson.works_in(of_number(question.right).top) }
     }
 
     prove working.needs(:related)
@@ -121,11 +133,11 @@ pub proof fn denominators_go_by_the_question(lesson: Lesson, working: Working) {
       or working.needs(:multiply)
       or unsimplified(question).bottom == question.left.bottom
       or unsimplified(question).bottom == question.right.bottom
-    prove lesson.has_denominator(unsimplified(question).bottom)
+    prove lesson.works_in(unsimplified(question).bottom)
     prove working.needs(:simplify)
       or lowest_bottom(unsimplified(question)) == 1
       or lowest_bottom(unsimplified(question)) == unsimplified(question).bottom
-    prove lesson.has_denominator(lowest_bottom(unsimplified(question)))
+    prove lesson.works_in(lowest_bottom(unsimplified(question)))
     prove working.needs(:divide) or question.operation != :divide
   }
 }

@@ -67,3 +67,24 @@ test "ignoring mistakes lets in no other skill or denominator" {
   expect lenient.sets("1 − 1/2")
   expect not lenient.sets(each("5 − 3/10", "3 − 1 1/2", "4/5 − 1/5"))
 }
+
+test "a working denominator is allowed on every line but the question" {
+  multiplying = lesson_of([:multiply], :multiply, working_denominators: [15, 30])
+  expect multiplying.sets(each("2/3 × 4/5", "1/2 × 3/5"))
+  expect not multiplying.sets(each("1/2 × 7/15", "7/15 × 1/2", "3/4 × 3/5"))
+}
+
+test "a flipped divisor and a simplified answer need their denominators too" {
+  skills: List<Skill> = [:multiply, :divide, :simplify]
+  expect lesson_of(skills, :divide, [3, 4], working_denominators: [2, 8]).sets("1/4 ÷ 2/3")
+  expect not lesson_of(skills, :divide, [3, 4], working_denominators: [8]).sets("1/4 ÷ 2/3")  // 3/2
+  expect lesson_of(skills, :simplify, [3, 4], working_denominators: [6, 12]).sets("1/4 × 2/3")
+  expect not lesson_of(skills, :simplify, [3, 4], working_denominators: [12]).sets("1/4 × 2/3")
+}
+
+test "a working denominator lets in no other skill, and no lucky question" {
+  subtracting =
+    lesson_of([:subtract, :unrelated], :unrelated, [2, 3, 5], working_denominators: [6, 15])
+  expect subtracting.sets("2/3 − 1/5")
+  expect not subtracting.sets(each("1 2/3 − 1/5", "1/2 − 1/3"))  // 1/2 × 1/3
+}

@@ -5,6 +5,7 @@ import ./checker { Checker }
 fn with_tool(scene: fn()) { scenarios.run(main, autostart: false, scene) }
 
 const borrowing = "make --skills subtract,borrow --focus borrow"
+const multiplying = "--skills multiply --focus multiply"
 
 fn refusal(exit_code: u8, message: Str) -> CommandResult {
   CommandResult { exit_code, stderr: "worksheets: {message}\n" }
@@ -92,7 +93,14 @@ test "a wrong option is refused" with scenarios {
     expect run_command("make --skills subtract --focus borrow")
       == refusal(2, "--focus has to be one of --skills (see --help)")
     for option in [
-      "--skills borow", "--sheets 0", "--questions 0", "--denominators 101", "--max-whole 10",
+      "--skills borow",
+      "--sheets 0",
+      "--questions 0",
+      "--denominators 101",
+      "--max-whole 10",
+      "--working-denominators 2-101",
+      "--working-denominators 1",
+      "--working-denominators ,",
     ] {
       result = run_command("{borrowing} {option}")
       expect result.exit_code == 2
@@ -287,6 +295,46 @@ test "an unknown mistake or an empty list is refused" with scenarios {
         and result.stdout == ""
         and result.stderr.contains("--ignore-mistakes")
     }
+  })
+}
+
+test "working denominators are in the key, and never on the worksheet" with scenarios {
+  with_tool(() => {
+    lesson = "make --skills multiply,divide --focus divide --denominators 3,4 --sheets 1 --questions 2 --seed 8"
+    worksheet = """
+      Fractions: set 8, worksheet 1
+
+      Name: ______________________________
+
+
+           1     1                                 1     2
+      1)   ─  ÷  ─  =                         2)   ─  ÷  ─  =
+           4     3                                 4     3
+
+
+      """
+    key = """
+      Fractions: set 8, worksheet 1, answer key
+
+      1)    1/4 ÷ 1/3
+          = 1/4 × 3/1  flip the divisor
+          = 3/4        multiply
+
+      2)    1/4 ÷ 2/3
+          = 1/4 × 3/2  flip the divisor
+          = 3/8        multiply
+
+      """
+    expect run_command("{lesson} --working-denominators 8,2")
+      == CommandResult { exit_code: 0, stdout: "{worksheet}\x0c{key}" }
+  })
+}
+
+test "working denominators up to 36 give 67 products" with scenarios {
+  with_tool(() => {
+    result = run_command("make {multiplying} --working-denominators 2-36 --sheets 68 --questions 1")
+    expect result.exit_code == 1 and result.stdout == ""
+    expect result.stderr.contains("Only 67 questions qualify")
   })
 }
 

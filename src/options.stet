@@ -18,8 +18,10 @@ pub data Make {
   focus: Skill,           // the skill that every question practices
   questions: Count = 20,  // on each worksheet
   sheets: Count = 3,      // how many worksheets to print
-  // those allowed, as in 2-6,8
+  // those allowed in a question and in its working, as in 2-6,8
   denominators: Denominators = Denominators { list: [2, 3, 4, 5, 6, 8, 10, 12] },
+  // those also allowed after the question, in the working and the answer, as in 2-36
+  working_denominators: Denominators?,
   max_whole: MaxWhole = 9,  // the largest whole number in a question
   seed: Int?,               // the set number of worksheets to print again
   // the mistakes that may get a question right, as in ten_borrowed,ten_carried. The key says where
@@ -30,6 +32,7 @@ pub Make is cli.Cli {
   skills as "--skills LIST",
   focus as "--focus SKILL",
   denominators as "--denominators LIST",
+  working_denominators as "--working-denominators LIST",
   ignore_mistakes as "--ignore-mistakes LIST"
 }
 
@@ -39,6 +42,10 @@ pub spec fn Make.asks_for(self, lesson: Lesson) -> Bool {
     and (every skill: Skill { lesson.skills.has(skill) == @skills.list.has(skill) })
     and (every bottom: Int {
       lesson.denominators.has(bottom) == @denominators.list.has(bottom)
+    })
+    and (every bottom: Int {
+      lesson.working_denominators.has(bottom)
+        == (@working_denominators is some(more) and more.list.has(bottom))
     })
     and (every mistake: Mistake {
       lesson.ignored.has(mistake) == (@ignore_mistakes is some(named) and named.list.has(mistake))
@@ -54,6 +61,11 @@ pub fn Make.lesson(self) -> Lesson {
     denominators: Set.of(@denominators.list),
     max_whole: @max_whole,
     ignored: if @ignore_mistakes is some(named) { Set.of(named.list) } else { Set() },
+    working_denominators: if @working_denominators is some(more) {
+      Set.of(more.list)
+    } else {
+      Set()
+    },
   }
 }
 
