@@ -184,7 +184,7 @@ def is_candidate(a, sign, b):
     )
 
 
-def fair_questions(denominators, max_whole):
+def fair_questions(denominators, max_whole, working_denominators=()):
     """Maps each question with no awkward denominator to the skills it needs and the mistakes that get it right."""
     wholes = range(max_whole + 1)
     numbers = [Number(whole, 0, 1) for whole in wholes[1:]]
@@ -193,7 +193,7 @@ def fair_questions(denominators, max_whole):
     for question in itertools.product(numbers, OPERATIONS, numbers):
         _, sign, b = question
         bottoms = {working_bottom(*question), value(question).denominator, b.improper_top if sign == "÷" else 1}
-        if bottoms <= {1, *denominators} and is_candidate(*question):
+        if bottoms <= {1, *denominators, *working_denominators} and is_candidate(*question):
             fair[unordered(question)] = needs(*question), lucky_mistakes(calculations(*question))
     return fair
 
@@ -294,6 +294,16 @@ def lessons():
             yield fair, skills, focus, options, mistakes_rng.sample(MISTAKES, 8)
         for focus in ["add", "subtract", "multiply", "divide"]:
             yield fair, SKILLS, focus, options, MISTAKES
+
+    # Working denominators are in no question. One list has gaps, and the other overlaps --denominators.
+    for denominators, working in [([3, 4, 10], [2, 7, 8, 12, 20, 21, 30, 100]), ([2, 5, 9, 13], range(2, 66))]:
+        fair = fair_questions(denominators, 2, working)
+        options = f"--denominators {','.join(map(str, denominators))} --max-whole 2 --seed 1"
+        options += f" --working-denominators {','.join(map(str, working))}"
+        for focus in SKILLS:
+            yield fair, SKILLS, focus, options
+            skills = [skill for skill in SKILLS if skill == focus or rng.random() < 0.8]
+            yield fair, skills, focus, options, mistakes_rng.sample(MISTAKES, 2)
 
 
 def main():
