@@ -31,7 +31,7 @@ pub fn Lesson.admits(self, working: Working) -> Bool {
 }
 
 // A division ends by multiplying, but a teacher who emphasizes multiplying doesn't mean that.
-fn practices(working: Working, focus: Skill) -> Bool {
+pub fn practices(working: Working, focus: Skill) -> Bool {
   working.needs(focus) and not (focus == :multiply and working.question.operation == :divide)
 }
 
@@ -44,11 +44,11 @@ fn Lesson.allows_line(self, line: Line) -> Bool {
 }
 
 // A bottom of 1 is just a whole number, as in 3/1.
-fn Lesson.allows_in_question(self, number: Number) -> Bool {
+pub fn Lesson.allows_in_question(self, number: Number) -> Bool {
   not number.has_fraction() or number.bottom == 1 or @denominators.has(number.bottom)
 }
 
-fn Lesson.allows_in_working(self, number: Number) -> Bool {
+pub fn Lesson.allows_in_working(self, number: Number) -> Bool {
   @allows_in_question(number) or @working_denominators.has(number.bottom)
 }
 
