@@ -98,6 +98,12 @@ pub fn Pack.make(lesson: Lesson, sheet_count: Count, wanted: Count, seed: Int) -
   Pack { lesson, sheets, difficulties, qualifying }
 }
 
+// The length of the sheets that `Pack.make` deals, if this many questions qualify at each
+// difficulty. It's 0 if there would be none.
+pub fn length_for(counts: [Int], sheet_count: Count, wanted: Count) -> Int {
+  min(counts.sum(count => count / sheet_count), wanted)
+}
+
 proof fn no_row_is_left(pool: Pool, sheets: [List<Working>], sheet_count: Count, row: [Working]) {
   require every working: Working {
     if could_set(pool.lesson, working) {
