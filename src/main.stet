@@ -1,4 +1,5 @@
 // worksheets make --skills LIST --focus SKILL [OPTIONS]
+// worksheets advise --skills LIST --focus SKILL [OPTIONS]
 // worksheets skills
 // worksheets mistakes
 import cli
@@ -6,12 +7,14 @@ import glue
 import io
 import system
 import unicode
+import ./advice { Advice, Request }
 import ./checked { Checked, Disagreement }
 import ./mistakes { Mistake }
 import ./options { Command, Make }
 import ./pack { Pack }
 import ./pages
 import ./skills { Skill }
+import ./wording
 
 // No command can get hold of pages that haven't been checked.
 claim never uses pages.render except [Checked.of]
@@ -20,6 +23,7 @@ fn main() -> u8 {
   command = cli.read<Command>("worksheets") catch e { return cli.report(e) }
   match command {
     :make(options) => make(options)
+    :advise(options) => advise(options)
     :skills => print_table(Skill.all.map(skill => (skill.name, skill.description)))
     :mistakes => print_table(Mistake.all.map(mistake => (mistake.name, mistake.description)))
   }
@@ -90,6 +94,16 @@ fn shortage(qualifying: Int, sheets: Int) -> Text {
   found = "Only {qualifying.with_noun("question qualifies", "questions qualify")}"
   if sheets == 1 { return "{found}. Try more skills or denominators." }
   "{found}, and the {sheets} sheets have to match without sharing any. Try more skills or denominators, or fewer sheets."
+}
+
+fn advise(options: Make) -> u8 {
+  request = Request {
+    lesson: options.lesson(),
+    sheets: options.sheets,
+    questions: options.questions,
+  }
+
+  print(wording.of(Advice.of(request), request))
 }
 
 fn print_table(entries: [(Str, Str)]) -> u8 {

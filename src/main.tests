@@ -90,7 +90,7 @@ test "output that's lost is reported" with scenarios {
 
 test "a wrong option is refused" with scenarios {
   with_tool(() => {
-    expect run_command("make --skills subtract --focus borrow")
+    expect run_command("{each("make", "advise")} --skills subtract --focus borrow")
       == refusal(2, "--focus has to be one of --skills (see --help)")
     for option in [
       "--skills borow",
@@ -106,6 +106,7 @@ test "a wrong option is refused" with scenarios {
       expect result.exit_code == 2
         and result.stdout == ""
         and result.stderr.contains(option.cut(' ').0)
+      expect run_command("advise --skills subtract,borrow --focus borrow {option}") == result
     }
   })
 }
@@ -335,6 +336,87 @@ test "working denominators up to 36 give 67 products" with scenarios {
     result = run_command("make {multiplying} --working-denominators 2-36 --sheets 68 --questions 1")
     expect result.exit_code == 1 and result.stdout == ""
     expect result.stderr.contains("Only 67 questions qualify")
+  })
+}
+
+fn expect_advice(options: Str, lines: Str) {
+  with_tool(() => {
+    expect run_command("advise {options}") == CommandResult { exit_code: 0, stdout: "{lines}\n" }
+  })
+}
+
+test "advice on multiplying has the longest sheets first" with scenarios {
+  expect_advice(multiplying, """
+    Questions on each sheet: 1 of 20
+    20 with --working-denominators 2-36
+    7 with --sheets 1
+    6 with --skills multiply,improper
+    3 with --skills multiply,simplify
+    2 with --denominators 2-6,8-10,12
+    2 with --ignore-mistakes wrong_operation
+    """)
+}
+
+test "advice names the skills in their listed order" with scenarios {
+  expect_advice(
+    "--skills unrelated,add --focus unrelated",
+    """
+      Questions on each sheet: 1 of 20
+      20 with --working-denominators 2-60
+      20 with --skills add,mixed,unrelated
+      7 with --sheets 1
+      3 with --skills add,subtract,unrelated
+      2 with --skills add,unrelated,carry
+      """,
+  )
+}
+
+test "advice keeps what was already chosen, and breaks ties in order" with scenarios {
+  lesson = "--skills subtract,mixed,unrelated,borrow --focus borrow --denominators 5,3 --working-denominators 30"
+  expect_advice(
+    "{lesson} --max-whole 2 --ignore-mistakes wrong_operation --questions 12 --sheets 4",
+    """
+      Questions on each sheet: 6 of 12
+      12 with --max-whole 3
+      12 with --sheets 2
+      12 with --denominators 3,5,6
+      12 with --denominators 3,5,7
+      12 with --denominators 3,5,8
+      12 with --denominators 3,5,9
+      12 with --denominators 3,5,11
+      12 with --denominators 3,5,12
+      9 with --denominators 3,5,10
+      9 with --ignore-mistakes wholes_ignored,wrong_operation
+      8 with --working-denominators 2-15,30
+      8 with --denominators 3-5
+      """,
+  )
+}
+
+test "advice on full sheets is one line" with scenarios {
+  expect_advice(
+    "{multiplying} --working-denominators 2-36 --seed 5",
+    "Questions on each sheet: 20 of 20",
+  )
+}
+
+test "advice says so if no single change helps" with scenarios {
+  expect_advice(
+    "--skills divide --focus divide --denominators 2",
+    "Questions on each sheet: 0 of 20\nNo single change helps.",
+  )
+}
+
+test "each line of advice can go at the end of make's command" with scenarios {
+  with_tool(() => {
+    lesson = "--skills multiply,divide,multiply --focus divide --denominators 4,2,3 --working-denominators 9,8 --ignore-mistakes ten_carried --sheets 2"
+    lines = run_command("advise {lesson}").stdout.lines().map(line => "{line}")
+    expect lines.size > 5
+    for seed, line in lines[1..] {
+      (length, some(option)) = line.cut_text(" with ") else panic("a line has no option")
+      pages = run_command("make {lesson} --seed {seed} {option}").stdout
+      expect length.to_int() == pages.count("flip the divisor") / pages.count("answer key")
+    }
   })
 }
 

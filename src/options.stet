@@ -7,9 +7,10 @@ import ./skills { Skill }
 
 // Prints fraction worksheets that need only the skills a class has learned, with worked answers.
 pub type Command =
-  | make(Make)  // print worksheets and their answer keys
-  | skills      // list the skills
-  | mistakes    // list the mistaken methods, which get no question right unless they're ignored
+  | make(Make)    // print worksheets and their answer keys
+  | advise(Make)  // list the changes that would make short sheets longer. --seed has no effect
+  | skills        // list the skills
+  | mistakes      // list the mistaken methods, which get no question right unless they're ignored
 
 pub Command is cli.Cli
 

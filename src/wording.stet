@@ -1,0 +1,51 @@
+// Words the advice, so that each suggested option can go at the end of the teacher's command.
+import ./advice { Advice, Change, Request }
+import ./mistakes { Mistake }
+import ./options { Mistakes, Skills }
+import ./skills { Skill }
+
+pub fn of(advice: Advice, request: Request) -> Text {
+  var text = "Questions on each sheet: {advice.length} of {request.questions}\n"
+  for suggestion in advice.suggestions {
+    text.add("{suggestion.length} with {option_for(suggestion.change, request)}\n")
+  }
+
+  if advice.length < request.questions and advice.suggestions.is_empty() {
+    text.add("No single change helps.\n")
+  }
+
+  text
+}
+
+// An option takes its last value, so this has to repeat what the teacher had already chosen.
+fn option_for(change: Change, request: Request) -> Text {
+  Request { lesson, sheets, .. } = request.after(change)
+  match change {
+    :working_up_to(_) => "--working-denominators {as_ranges(lesson.working_denominators)}"
+    :max_whole(_) => "--max-whole {lesson.max_whole}"
+    :sheets(_) => "--sheets {sheets}"
+    :denominator(_) => "--denominators {as_ranges(lesson.denominators)}"
+    :skill(_) => "--skills {Skills { list: Skill.all.filter(skill => lesson.skills.has(skill)) }}"
+    :ignore(_) => {
+      ignored = Mistakes { list: Mistake.all.filter(mistake => lesson.ignored.has(mistake)) }
+      "--ignore-mistakes {ignored}"
+    }
+  }
+}
+
+// Three or more in a row are written as a range.
+fn as_ranges(denominators: Set<Int>) -> Text {
+  var items = List<Text>()
+  for first in denominators.keys().sorted() {
+    if denominators.has(first - 1) { continue }
+    var last = first
+    while denominators.has(last + 1) { last += 1 }
+    items.push(match last - first {
+      0 => "{first}"
+      1 => "{first},{last}"
+      else => "{first}-{last}"
+    })
+  }
+
+  items.join(",")
+}
