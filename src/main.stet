@@ -87,13 +87,12 @@ spec fn is_as_asked(pack: Pack, options: Make) -> Bool {
 }
 
 fn shortage(qualifying: Int, sheets: Int) -> Text {
-  if qualifying == 0 {
-    return "No question qualifies. Try more skills or denominators."
-  }
+  next = "Run `worksheets advise` with the same options to see what would help."
+  if qualifying == 0 { return "No question qualifies. {next}" }
 
   found = "Only {qualifying.with_noun("question qualifies", "questions qualify")}"
-  if sheets == 1 { return "{found}. Try more skills or denominators." }
-  "{found}, and the {sheets} sheets have to match without sharing any. Try more skills or denominators, or fewer sheets."
+  if sheets == 1 { return "{found}. {next}" }
+  "{found}, and the {sheets} sheets have to match without sharing any. {next}"
 }
 
 fn advise(options: Make) -> u8 {

@@ -6,6 +6,7 @@ fn with_tool(scene: fn()) { scenarios.run(main, autostart: false, scene) }
 
 const borrowing = "make --skills subtract,borrow --focus borrow"
 const multiplying = "--skills multiply --focus multiply"
+const see_advice = "Run `worksheets advise` with the same options to see what would help."
 
 fn refusal(exit_code: u8, message: Str) -> CommandResult {
   CommandResult { exit_code, stderr: "worksheets: {message}\n" }
@@ -33,7 +34,7 @@ test "a short sheet is printed with a warning" with scenarios {
     result = run_command("{borrowing} --denominators 3 --max-whole 2 --sheets 1")
     expect result.exit_code == 0 and result.stdout.count("borrow one whole") == 3
     expect result.stderr
-      == "worksheets: each sheet has 3 questions, not 20. Only 3 questions qualify. Try more skills or denominators.\n"
+      == "worksheets: each sheet has 3 questions, not 20. Only 3 questions qualify. {see_advice}\n"
   })
 }
 
@@ -46,17 +47,19 @@ test "the warning comes as soon as one question is missing" with scenarios {
     short = run_command("{thirds_and_fifths} --questions 6")
     expect short.exit_code == 0 and short.stdout.count("borrow one whole") == 10
     expect short.stderr
-      == "worksheets: each sheet has 5 questions, not 6. Only 11 questions qualify, and the 2 sheets have to match without sharing any. Try more skills or denominators, or fewer sheets.\n"
+      == "worksheets: each sheet has 5 questions, not 6. Only 11 questions qualify, and the 2 sheets have to match without sharing any. {see_advice}\n"
   })
 }
 
 test "an empty sheet isn't printed" with scenarios {
   with_tool(() => {
     expect run_command("{borrowing} --denominators 2,10")
-      == refusal(1, "nothing was printed. No question qualifies. Try more skills or denominators.")
+      == refusal(1, "nothing was printed. No question qualifies. {see_advice}")
+    expect run_command("make --skills divide --focus divide")
+      == refusal(1, "nothing was printed. No question qualifies. {see_advice}")
     expect run_command("{borrowing} --denominators 3 --max-whole 1") == refusal(
       1,
-      "nothing was printed. Only 2 questions qualify, and the 3 sheets have to match without sharing any. Try more skills or denominators, or fewer sheets.",
+      "nothing was printed. Only 2 questions qualify, and the 3 sheets have to match without sharing any. {see_advice}",
     )
   })
 }
@@ -119,7 +122,7 @@ test "ignoring ten_borrowed lets a class borrow in tenths" with scenarios {
     expect result.stdout.count("Check the working for: ten_borrowed\n") == 35
     expect run_command("{tenths} --sheets 36 --questions 1") == refusal(
       1,
-      "nothing was printed. Only 35 questions qualify, and the 36 sheets have to match without sharing any. Try more skills or denominators, or fewer sheets.",
+      "nothing was printed. Only 35 questions qualify, and the 36 sheets have to match without sharing any. {see_advice}",
     )
   })
 }
@@ -128,7 +131,7 @@ test "a mistake that isn't ignored still rules a question out" with scenarios {
   with_tool(() => {
     lesson = "make --skills subtract,unrelated --focus unrelated --denominators 2,3,6 --sheets 1 --questions 1"
     expect run_command("{lesson} --ignore-mistakes bottoms_multiplied,wrong_operation")
-      == refusal(1, "nothing was printed. No question qualifies. Try more skills or denominators.")
+      == refusal(1, "nothing was printed. No question qualifies. {see_advice}")
   })
 }
 
@@ -200,7 +203,7 @@ test "the key leaves out an ignored mistake that doesn't get the question right"
       == CommandResult {
         exit_code: 0,
         stdout: "{worksheet}\x0c{key}",
-        stderr: "worksheets: each sheet has 1 question, not 2. Only 1 question qualifies. Try more skills or denominators.\n",
+        stderr: "worksheets: each sheet has 1 question, not 2. Only 1 question qualifies. {see_advice}\n",
       }
   })
 }
