@@ -36,6 +36,8 @@ pub fn practices(working: Working, focus: Skill) -> Bool {
 }
 
 fn Lesson.allows_line(self, line: Line) -> Bool {
+  claim result == @has_denominators_of(line)
+
   match line {
     :calculation(calculation) =>
       @allows_in_working(calculation.left) and @allows_in_working(calculation.right)
@@ -168,6 +170,25 @@ pub proof fn ignoring_only_excuses_luck(strict: Lesson, lenient: Lesson, working
   claim if lenient.qualifies(working) and not strict.qualifies(working) {
     any mistake in lenient.ignored {
       not strict.ignored.has(mistake) and luck.gets_a_line_right(mistake, working)
+    }
+  }
+}
+
+// A working denominator is never on a worksheet, and a key has none that the teacher didn't name.
+pub proof fn no_denominator_is_a_surprise(lesson: Lesson, working: Working) {
+  require lesson.qualifies(working)
+
+  claim every number in [working.question.left, working.question.right] {
+    number.bottom == 1 or lesson.denominators.has(number.bottom)
+  }
+
+  // A number with no top is printed as just its whole.
+  claim every step in working.steps {
+    every number in step.line.numbers() {
+      number.top == 0
+        or number.bottom == 1
+        or lesson.denominators.has(number.bottom)
+        or lesson.working_denominators.has(number.bottom)
     }
   }
 }
