@@ -1,9 +1,10 @@
 // Deals the qualifying questions into worksheets that match.
 import random
+import ./counting { are_counts, is_length, places }
 import ./difficulty
 import ./lesson { Lesson }
 import ./numbers { Calculation }
-import ./pool { Pool, all_differ, could_set, has_question, row_fits_level }
+import ./pool { Pool, all_differ, could_set, has_question, level_has_its_count, row_fits_level }
 import ./working { Working }
 
 pub type Count = Int where it >= 1, "has to be at least 1"
@@ -72,6 +73,13 @@ pub fn Pack.make(lesson: Lesson, sheet_count: Count, wanted: Count, seed: Int) -
     every row: List<Working> { not could_add(row, [], sheet_count, lesson) }
   }
 
+  // The length follows from the number of questions at each difficulty, whatever the seed.
+  claim every length: Int {
+    if is_length(length, lesson, sheet_count, wanted) {
+      length == if succeeds { result.difficulties.size } else { 0 }
+    }
+  }
+
   var rng = random.new(seed)
 
   // One difficulty may have to fill every sheet. If that's more than can be counted, keep them all.
@@ -79,6 +87,13 @@ pub fn Pack.make(lesson: Lesson, sheet_count: Count, wanted: Count, seed: Int) -
   var pool = Pool.gather(lesson, keep, edit rng)
   qualifying = pool.counts().sum()
   difficulties = plan(pool, sheet_count, wanted)
+  prove every counts: List<Int> {
+    if are_counts(counts, lesson) {
+      difficulties.size == min(places(counts, sheet_count), wanted)
+    }
+  } by {
+    plan_fills_every_place(pool, keep, difficulties, counts, sheet_count, wanted)
+  }
 
   if difficulties.is_empty() {
     prove every row: List<Working> { not could_add(row, [], sheet_count, lesson) } by {
@@ -101,6 +116,8 @@ pub fn Pack.make(lesson: Lesson, sheet_count: Count, wanted: Count, seed: Int) -
 // The length of the sheets that `Pack.make` deals, if this many questions qualify at each
 // difficulty. It's 0 if there would be none.
 pub fn length_for(counts: [Int], sheet_count: Count, wanted: Count) -> Int {
+  claim result == min(places(counts, sheet_count), wanted)
+
   min(counts.sum(count => count / sheet_count), wanted)
 }
 
@@ -117,6 +134,72 @@ proof fn no_row_is_left(pool: Pool, sheets: [List<Working>], sheet_count: Count,
   if could_add(row, sheets, sheet_count, pool.lesson) {
     row_fits_level(pool, row, difficulty.of(row[0]))
   }
+}
+
+proof fn plan_fills_every_place(
+  pool: Pool,
+  keep: Int,
+  difficulties: [Int],
+  counts: [Int],
+  sheet_count: Count,
+  wanted: Count,
+) {
+  require are_counts(counts, pool.lesson), keep == min(sheet_count * wanted, Int.max_value())
+  require every working: Working {
+    if could_set(pool.lesson, working) { pool.covers(working, keep) }
+  }
+
+  require difficulties.size <= wanted
+  require every score: Int {
+    sheet_count * difficulties.count_of(score) <= pool.left(score).size
+  }
+
+  require if difficulties.size < wanted {
+    every score: Int {
+      pool.left(score).size < sheet_count * difficulties.count_of(score) + sheet_count
+        and pool.left(score).size < sheet_count * wanted
+    }
+  }
+
+  claim difficulties.size == min(places(counts, sheet_count), wanted)
+
+  prove every score: Int {
+    difficulties.count_of(score) <= (counts.get(score) else 0) / sheet_count
+      and if difficulties.size < wanted {
+        difficulties.count_of(score) == (counts.get(score) else 0) / sheet_count
+      }
+  } by {
+    level_has_its_count(pool, keep, score, counts.get(score) else 0)
+  }
+
+  prove every score in difficulties { 0 <= score < counts.size } by {
+    count_of_positive(difficulties, score)
+  }
+
+  places_add_up(difficulties, counts, sheet_count, difficulties.size < wanted)
+}
+
+proof fn places_add_up(difficulties: [Int], counts: [Int], sheet_count: Count, is_exact: Bool) {
+  require every score, count in counts {
+    difficulties.count_of(score) <= count / sheet_count
+      and if is_exact { difficulties.count_of(score) == count / sheet_count }
+  }
+
+  decreases counts.size
+
+  spec filled = difficulties.count(score => 0 <= score < counts.size)
+  claim filled <= places(counts, sheet_count)
+  claim if is_exact { filled == places(counts, sheet_count) }
+
+  if counts.size > 0 {
+    places_add_up(difficulties, counts[..counts.size - 1], sheet_count, is_exact)
+    one_more_score(difficulties, counts.size - 1)
+  }
+}
+
+proof fn one_more_score(difficulties: [Int], last: Size) {
+  claim difficulties.count(score => 0 <= score < last + 1)
+    == difficulties.count(score => 0 <= score < last) + difficulties.count_of(last)
 }
 
 // The difficulty of each question on a sheet.

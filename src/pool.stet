@@ -3,6 +3,7 @@ part proofs/pool
 
 import random { Rng }
 import ./candidates { is_candidate, is_in_order, is_wanted, opening_of }
+import ./counting { is_count, is_sample, misses_none }
 import ./difficulty
 import ./lesson { Lesson, denominators_go_by_the_question, repeats_qualify_together }
 import ./numbers { Calculation, Question }

@@ -50,6 +50,22 @@ pub proof fn row_fits_level(pool: Pool, row: [Working], score: Int) {
   pigeonhole(row, working => in_order(working.question), keys)
 }
 
+// A level that has room for more holds every question of its difficulty.
+pub proof fn level_has_its_count(pool: Pool, keep: Int, score: Int, count: Int) {
+  require is_count(count, pool.lesson, score)
+  require every working: Working {
+    if could_set(pool.lesson, working) { pool.covers(working, keep) }
+  }
+
+  claim pool.left(score).size <= count
+  claim pool.left(score).size >= keep or pool.left(score).size == count
+
+  repeats_are_alike(pool.lesson)
+  spec row: List<Working> = if 0 <= score < pool.levels.size { pool.levels[score].kept } else { [] }
+  prove is_sample(row, pool.lesson, score)
+  prove if row.size < keep { misses_none(row, pool.lesson, score) }
+}
+
 proof fn question_has_one_level(pool: Pool) {
   claim every score, level in pool.levels {
     every working in level.kept {
