@@ -1,4 +1,7 @@
 // Finds the single changes that would make the sheets longer.
+part proofs/advice
+
+import ./counting { are_counts, is_length, places }
 import ./lesson { Denominator, Lesson, MaxWhole }
 import ./mistakes { Mistake }
 import ./pack { Count }
@@ -17,6 +20,8 @@ pub type Change =
   | ignore(Mistake)
 
 pub fn Request.after(self, change: Change) -> Request {
+  claim @becomes(result, change)
+
   var changed = self
   match change {
     :working_up_to(largest) => changed.lesson.working_denominators.extend(numbers_from(2, largest))
@@ -30,35 +35,125 @@ pub fn Request.after(self, change: Change) -> Request {
   changed
 }
 
+// Whether the other request differs by just this change. Its lists may be in any order.
+spec fn Request.becomes(self, other: Request, change: Change) -> Bool {
+  (before, after) = (@lesson, other.lesson)
+  other.questions == @questions
+    and other.sheets == (if change is :sheets(count) { count } else { @sheets })
+    and after.focus == before.focus
+    and after.max_whole == (if change is :max_whole(whole) { whole } else { before.max_whole })
+    and (every bottom: Int {
+      after.working_denominators.has(bottom)
+        == (before.working_denominators.has(bottom)
+          or (change is :working_up_to(largest) and 2 <= bottom <= largest))
+    })
+    and (every bottom: Int {
+      after.denominators.has(bottom)
+        == (before.denominators.has(bottom) or (change is :denominator(added) and added == bottom))
+    })
+    and (every skill: Skill {
+      after.skills.has(skill) == (before.skills.has(skill) or change == :skill(skill))
+    })
+    and (every mistake: Mistake {
+      after.ignored.has(mistake) == (before.ignored.has(mistake) or change == :ignore(mistake))
+    })
+}
+
+// Whether `Pack.make` deals sheets of this length once the change is made.
+spec fn Request.gives(self, length: Int, change: Change) -> Bool {
+  opaque
+  every other: Request {
+    if @becomes(other, change) {
+      is_length(length, other.lesson, other.sheets, other.questions)
+    }
+  }
+}
+
+// The changes that advice weighs. Those that change nothing are among them, and never help.
+spec fn Request.weighs(self, change: Change) -> Bool {
+  match change {
+    :max_whole(whole) => whole >= @lesson.max_whole
+    :sheets(count) => count <= @sheets
+    :denominator(bottom) => bottom <= 12
+    :working_up_to(_) | :skill(_) | :ignore(_) => true
+  }
+}
+
+// The order that ties are listed in. Changes of one rank share a line.
+spec fn Change.rank(self) -> Int {
+  match self {
+    :working_up_to(_) => 1
+    :max_whole(_) => 2
+    :sheets(_) => 3
+    :denominator(bottom) => 100 + bottom
+    :skill(skill) => 300 + Int(skill)
+    :ignore(mistake) => 400 + Int(mistake)
+  }
+}
+
+// Of two changes of one rank, the smaller has the lower extent.
+spec fn Change.extent(self) -> Int {
+  match self {
+    :working_up_to(largest) => largest
+    :max_whole(whole) => whole
+    :sheets(count) => -count
+    :denominator(_) | :skill(_) | :ignore(_) => 0
+  }
+}
+
 // A change, and the length of the sheets once it's made.
 pub data Suggestion { change: Change, length: Int }
+
+// Whether it's true, and each change of its rank gives shorter sheets, or the same and is no
+// smaller.
+spec fn Suggestion.is_best(self, request: Request) -> Bool {
+  opaque
+  request.weighs(@change) and request.gives(@length, @change) and every other: Change {
+    if request.weighs(other) and other.rank() == @change.rank() {
+      any length: Int {
+        request.gives(length, other)
+          and (length < @length or (length == @length and other.extent() >= @change.extent()))
+      }
+    }
+  }
+}
 
 // The length is 0 if there would be no sheets.
 pub data Advice { length: Int, suggestions: List<Suggestion> }
 
 pub fn Advice.of(request: Request) -> Advice {
+  claim is_length(result.length, request.lesson, request.sheets, request.questions)
+
+  // Each line is true, and makes the sheets longer. So there are none if the sheets are full.
+  claim every line in result.suggestions {
+    line.is_best(request) and result.length < line.length <= request.questions
+  }
+
+  // No line is missing: a change has one of its rank, unless it makes the sheets no longer.
+  claim every change: Change {
+    if request.weighs(change) {
+      result.suggestions.any(line => line.change.rank() == change.rank())
+        or any length: Int { request.gives(length, change) and length <= result.length }
+    }
+  }
+
+  // The longest comes first, ties go by rank, and no rank has two lines.
+  claim result.suggestions.all_distinct(line => line.change.rank())
+  claim every at in 1..result.suggestions.size {
+    (above, below) = (result.suggestions[at - 1], result.suggestions[at])
+    above.length > below.length
+      or (above.length == below.length and above.change.rank() < below.change.rank())
+  }
+
   survey = Survey.of(request.lesson, with_every_change(request.lesson))
-  length = length_of(request, survey)
-  if length == request.questions { return Advice { length, suggestions: [] } }
-
-  working: List<Change> = numbers_from(2, 100).map(largest => :working_up_to(largest))
-  wholes: List<Change> = numbers_from(request.lesson.max_whole, 9).map(whole => :max_whole(whole))
-  fewer = best_sheet_count(survey.counts(request.lesson), request.sheets, request.questions)
-  var weighed: List<Suggestion> = [
-    best(working, request, survey),
-    best(wholes, request, survey),
-    weigh(:sheets(fewer), request, survey),
-  ]
-
-  for bottom in 2..=12 { weighed.push(weigh(:denominator(bottom), request, survey)) }
-  for skill in Skill.all { weighed.push(weigh(:skill(skill), request, survey)) }
-  for mistake in Mistake.all { weighed.push(weigh(:ignore(mistake), request, survey)) }
-
-  helpful = weighed.filter(suggestion => suggestion.length > length)
+  length = pack.length_for(survey.counts(request.lesson), request.sheets, request.questions)
+  helpful = best_of_each_rank(request, survey).filter(suggestion => suggestion.length > length)
   Advice { length, suggestions: helpful.sorted_by(suggestion => -suggestion.length) }
 }
 
 fn with_every_change(lesson: Lesson) -> Lesson {
+  claim has_every_change(result, lesson)
+
   Lesson {
     skills: Set.of(Skill.all),
     focus: lesson.focus,
@@ -69,37 +164,184 @@ fn with_every_change(lesson: Lesson) -> Lesson {
   }
 }
 
+spec fn has_every_change(widest: Lesson, lesson: Lesson) -> Bool {
+  lesson.is_within(widest)
+    and widest.max_whole == 9
+    and (every skill: Skill { widest.skills.has(skill) })
+    and (every mistake: Mistake { widest.ignored.has(mistake) })
+    and (every bottom in 2..=12 { widest.denominators.has(bottom) })
+    and (every bottom in 2..=100 { widest.working_denominators.has(bottom) })
+}
+
+spec fn is_for(survey: Survey, request: Request) -> Bool {
+  identical(survey.narrowest, request.lesson) and has_every_change(survey.widest, request.lesson)
+}
+
 fn numbers_from(first: Int, last: Int) -> List<Int> {
+  claim every number: Int { result.has(number) == (first <= number <= last) }
+
   List.filled_by(last - first + 1, at => first + at)
 }
 
-// The first of the changes that give the longest sheets.
+fn best_of_each_rank(request: Request, survey: Survey) -> List<Suggestion> {
+  proved require is_for(survey, request)
+  claim every line in result { line.is_best(request) and line.length <= request.questions }
+  claim every at, line in result {
+    every earlier in 0..at { result[earlier].change.rank() < line.change.rank() }
+  }
+
+  claim every change: Change {
+    if request.weighs(change) { result.any(line => line.change.rank() == change.rank()) }
+  }
+
+  var found: List<Suggestion> = [
+    best(working_changes(), request, survey),
+    best(whole_changes(request.lesson.max_whole), request, survey),
+    best_sheets(request, survey),
+  ]
+
+  changes = additions()
+  for done, change in changes {
+    invariant found.size == 3 + done
+    invariant every line in found { line.is_best(request) and line.length <= request.questions }
+    invariant every at, line in found {
+      line.change.rank() == if at < 3 { at + 1 } else { changes[at - 3].rank() }
+    }
+
+    found.push(best([change], request, survey))
+  }
+
+  prove found[0].change.rank() == 1 and found[1].change.rank() == 2 and found[2].change.rank() == 3
+  prove every at, change in changes { found[at + 3].change.rank() == change.rank() }
+  found
+}
+
+fn working_changes() -> List<Change> {
+  claim result.size == 99
+    and every at, change in result { change is :working_up_to(largest) and largest == at + 2 }
+  claim every largest: Denominator { result.has(:working_up_to(largest)) } by {
+    prove result[largest - 2] == :working_up_to(largest)
+  }
+
+  List.filled_by(99, at => :working_up_to(at + 2))
+}
+
+fn whole_changes(first: MaxWhole) -> List<Change> {
+  claim result.size == 10 - first
+    and every at, change in result { change is :max_whole(whole) and whole == at + first }
+  claim every whole: MaxWhole {
+    if whole >= first { result.has(:max_whole(whole)) }
+  } by {
+    if whole >= first { prove result[whole - first] == :max_whole(whole) }
+  }
+
+  List.filled_by(10 - first, at => :max_whole(at + first))
+}
+
+// The changes that each have a line to themselves.
+fn additions() -> List<Change> {
+  claim every at, change in result {
+    every earlier in 0..at { result[earlier].rank() < change.rank() }
+  }
+
+  claim every change: Change { result.has(change) == is_addition(change) }
+
+  var changes = List<Change>()
+  for bottom in 2..13 {
+    invariant every at, change in changes {
+      every earlier in 0..at { changes[earlier].rank() < change.rank() }
+    }
+
+    invariant every change: Change {
+      changes.has(change) == (is_addition(change) and change.rank() < 100 + bottom)
+    }
+
+    changes.push(:denominator(bottom))
+  }
+
+  for done, skill in Skill.all {
+    invariant every at, change in changes {
+      every earlier in 0..at { changes[earlier].rank() < change.rank() }
+    }
+
+    invariant every change: Change {
+      changes.has(change) == (is_addition(change) and change.rank() < 300 + done)
+    }
+
+    changes.push(:skill(skill))
+  }
+
+  for done, mistake in Mistake.all {
+    invariant every at, change in changes {
+      every earlier in 0..at { changes[earlier].rank() < change.rank() }
+    }
+
+    invariant every change: Change {
+      changes.has(change) == (is_addition(change) and change.rank() < 400 + done)
+    }
+
+    changes.push(:ignore(mistake))
+  }
+
+  changes
+}
+
+spec fn is_addition(change: Change) -> Bool {
+  change is :skill(_) | :ignore(_) or (change is :denominator(bottom) and bottom <= 12)
+}
+
+// Takes all the changes of one rank, smallest first.
 fn best(changes: [Change], request: Request, survey: Survey) -> Suggestion {
-  changes.map(change => weigh(change, request, survey)).max_by(suggestion => suggestion.length)
-    else panic("there's a change to weigh")
+  proved require is_for(survey, request), changes.size > 0
+  proved require every change: Change {
+    changes.has(change) == (request.weighs(change) and change.rank() == changes[0].rank())
+  }
+
+  proved require every at, change in changes {
+    every earlier in 0..at { changes[earlier].extent() <= change.extent() }
+  }
+
+  claim result.is_best(request) and result.length <= request.questions
+  claim result.change.rank() == changes[0].rank()
+
+  weighed =
+    changes.map(change => Suggestion { change, length: length_after(change, request, survey) })
+  weighed.max_by(suggestion => suggestion.length) else panic("there's a change to weigh")
 }
 
-fn weigh(change: Change, request: Request, survey: Survey) -> Suggestion {
-  Suggestion { change, length: length_of(request.after(change), survey) }
+fn length_after(change: Change, request: Request, survey: Survey) -> Int {
+  proved require is_for(survey, request), request.weighs(change)
+  claim request.gives(result, change) and result <= request.questions
+
+  changed = request.after(change)
+  counts = survey.counts(changed.lesson)
+  proof counts_give_length(counts, request, changed, change)
+  pack.length_for(counts, changed.sheets, changed.questions)
 }
 
-fn length_of(request: Request, survey: Survey) -> Int {
-  pack.length_for(survey.counts(request.lesson), request.sheets, request.questions)
-}
+// The most sheets that can be as long as a single one. There may be too many counts to try each.
+fn best_sheets(request: Request, survey: Survey) -> Suggestion {
+  proved require is_for(survey, request)
+  claim result.is_best(request) and result.length <= request.questions
+  claim result.change is :sheets(_)
 
-// The most sheets, up to `sheets`, that can be as long as a single one. There may be too many
-// counts to try each.
-fn best_sheet_count(counts: [Int], sheets: Count, questions: Count) -> Count {
-  longest = pack.length_for(counts, 1, questions)
-  var low = 1, high: Int = sheets
+  counts = survey.counts(request.lesson)
+  longest = pack.length_for(counts, 1, request.questions)
+  var low: Count = 1, high: Int = request.sheets
   while low < high {
+    invariant 1 <= low <= high <= request.sheets
+    invariant min(places(counts, low), request.questions) == longest
+    invariant high == request.sheets or min(places(counts, high + 1), request.questions) != longest
+
     middle = high - (high - low) / 2
-    if pack.length_for(counts, middle, questions) == longest {
+    if pack.length_for(counts, middle, request.questions) == longest {
       low = middle
     } else {
       high = middle - 1
     }
   }
 
-  low
+  suggestion = Suggestion { change: :sheets(low), length: longest }
+  proof last_longest_is_best(suggestion, low, counts, request)
+  suggestion
 }

@@ -43,3 +43,19 @@ pub spec fn is_length(length: Int, lesson: Lesson, sheet_count: Int, wanted: Int
     are_counts(counts, lesson) and length == min(places(counts, sheet_count), wanted)
   }
 }
+
+pub proof fn widening_loses_nothing(lesson: Lesson, wider: Lesson, working: Working) {
+  require lesson.is_within(wider)
+  claim if could_set(lesson, working) { could_set(wider, working) }
+}
+
+// It doesn't matter what order the teacher names things in.
+pub proof fn same_choices_count_the_same(counts: [Int], one: Lesson, other: Lesson) {
+  require one.is_within(other), other.is_within(one), are_counts(counts, one)
+  claim are_counts(counts, other)
+
+  prove every working: Working { could_set(one, working) == could_set(other, working) } by {
+    widening_loses_nothing(one, other, working)
+    widening_loses_nothing(other, one, working)
+  }
+}

@@ -54,17 +54,35 @@ pub fn Lesson.allows_in_working(self, number: Number) -> Bool {
   @allows_in_question(number) or @working_denominators.has(number.bottom)
 }
 
+// Whether the other lesson has the same focus, and allows all that this one does.
+pub spec fn Lesson.is_within(self, wider: Lesson) -> Bool {
+  @focus == wider.focus
+    and @max_whole <= wider.max_whole
+    and (every skill: Skill {
+      if @skills.has(skill) { wider.skills.has(skill) }
+    })
+    and (every bottom: Int {
+      if @denominators.has(bottom) { wider.denominators.has(bottom) }
+    })
+    and (every bottom: Int {
+      if @working_denominators.has(bottom) { wider.working_denominators.has(bottom) }
+    })
+    and (every mistake: Mistake {
+      if @ignored.has(mistake) { wider.ignored.has(mistake) }
+    })
+}
+
 pub spec fn Lesson.qualifies(self, working: Working) -> Bool {
   @keeps_to_skills(working) and @keeps_to_denominators(working) and @catches_mistakes(working)
 }
 
-spec fn Lesson.catches_mistakes(self, working: Working) -> Bool {
+pub spec fn Lesson.catches_mistakes(self, working: Working) -> Bool {
   every mistake: Mistake {
     if luck.gets_a_line_right(mistake, working) { @ignored.has(mistake) }
   }
 }
 
-spec fn Lesson.keeps_to_skills(self, working: Working) -> Bool {
+pub spec fn Lesson.keeps_to_skills(self, working: Working) -> Bool {
   working.needs(@focus)
     and (@focus != :multiply or working.question.operation == :multiply)
     and every skill: Skill {
@@ -72,13 +90,13 @@ spec fn Lesson.keeps_to_skills(self, working: Working) -> Bool {
     }
 }
 
-spec fn Lesson.keeps_to_denominators(self, working: Working) -> Bool {
+pub spec fn Lesson.keeps_to_denominators(self, working: Working) -> Bool {
   @has_denominator(working.question.left.bottom)
     and @has_denominator(working.question.right.bottom)
     and every step in working.steps { @has_denominators_of(step.line) }
 }
 
-spec fn Lesson.has_denominators_of(self, line: Line) -> Bool {
+pub spec fn Lesson.has_denominators_of(self, line: Line) -> Bool {
   every number in line.numbers() {
     if number.top > 0 and number.bottom > 1 {
       @denominators.has(number.bottom) or @working_denominators.has(number.bottom)

@@ -9,6 +9,7 @@ import system
 import unicode
 import ./advice { Advice, Request }
 import ./checked { Checked, Disagreement }
+import ./counting { is_length }
 import ./mistakes { Mistake }
 import ./options { Command, Make }
 import ./pack { Pack }
@@ -37,6 +38,15 @@ fn make(options: Make) -> u8 {
   claim never uses Stdout except [io.write_stdout]
   claim io.write_stdout.calls.size <= 1
   claim before Checked.of(pack, _) { is_as_asked(pack, options) }
+
+  // The sheets have the length that advice promises.
+  claim before Checked.of(pack, _) {
+    every length: Int {
+      if is_length(length, pack.lesson, options.sheets, options.questions) {
+        length == pack.difficulties.size
+      }
+    }
+  }
 
   // The teacher is warned just when the sheets are short, and is told if nothing is printed.
   claim before print(_) {
@@ -96,6 +106,14 @@ fn shortage(qualifying: Int, sheets: Int) -> Text {
 }
 
 fn advise(options: Make) -> u8 {
+  claim before Advice.of(asked) {
+    options.asks_for(asked.lesson)
+      and asked.sheets == options.sheets
+      and asked.questions == options.questions
+  }
+
+  claim result == 0 or io.write_stdout failed _
+
   request = Request {
     lesson: options.lesson(),
     sheets: options.sheets,

@@ -53,7 +53,7 @@ pub spec fn has_question(workings: [Working], question: Calculation) -> Bool {
 }
 
 // The order that the search has this question in.
-spec fn in_order(question: Calculation) -> Calculation {
+pub spec fn in_order(question: Calculation) -> Calculation {
   if is_in_order(question) { question } else { question.turned() }
 }
 

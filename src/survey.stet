@@ -1,8 +1,13 @@
 // Counts the questions that would qualify for many wider lessons, with just one search.
-import ./candidates
+part proofs/survey
+
+import ./candidates { is_candidate, is_in_order, is_wanted, opening_of }
+import ./counting { are_counts, is_at, is_count, is_sample, misses_none, widening_loses_nothing }
 import ./difficulty
 import ./lesson { Lesson, practices }
 import ./mistakes { Mistake }
+import ./numbers { Question }
+import ./pool { could_set, has_question, in_order, nothing_is_overlooked, repeats_are_alike }
 import ./skills { Skill }
 import ./working { Working }
 
@@ -18,8 +23,13 @@ data Lack {
 const every_mistake: Set<Mistake> = Set.of(Mistake.all)
 
 fn lack_of(working: Working, lesson: Lesson) -> Lack {
+  proved require is_candidate(working.question, 9), practices(working, lesson.focus)
+  claim every wider: Lesson {
+    if lesson.is_within(wider) { result.is_met_by(wider) == could_set(wider, working) }
+  }
+
   (left, right) = (working.question.left, working.question.right)
-  Lack {
+  lack = Lack {
     skills: Skill.all.filter(skill => not lesson.skills.has(skill) and working.needs(skill)),
     denominators: [left, right]
       .filter(number => not lesson.allows_in_question(number))
@@ -34,9 +44,46 @@ fn lack_of(working: Working, lesson: Lesson) -> Lack {
       []
     },
   }
+
+  prove every wider: Lesson {
+    if lesson.is_within(wider) {
+      lack.skills.all(skill => wider.skills.has(skill)) == wider.keeps_to_skills(working)
+    }
+  }
+
+  prove every wider: Lesson {
+    if lesson.is_within(wider) {
+      lack.lucky.all(mistake => wider.ignored.has(mistake)) == wider.catches_mistakes(working)
+    }
+  }
+
+  prove every wider: Lesson {
+    if lesson.is_within(wider) {
+      lack.denominators.all(bottom => wider.denominators.has(bottom))
+        == (wider.has_denominator(left.bottom) and wider.has_denominator(right.bottom))
+    }
+  }
+
+  prove every wider: Lesson {
+    if lesson.is_within(wider) {
+      lack.working_denominators.all(
+        bottom => wider.denominators.has(bottom) or wider.working_denominators.has(bottom)
+      ) == working.steps.all(step => wider.has_denominators_of(step.line))
+    }
+  }
+
+  lack
 }
 
 fn lacking_bottoms(working: Working, lesson: Lesson) -> List<Int> {
+  claim every bottom: Int {
+    result.has(bottom) == any step in working.steps {
+      any number in step.line.numbers() {
+        number.bottom == bottom and not lesson.allows_in_working(number)
+      }
+    }
+  }
+
   var bottoms = List<Int>()
   for step in working.steps {
     for number in step.line.numbers() {
@@ -60,20 +107,109 @@ fn Lack.is_met_by(self, wider: Lesson) -> Bool {
 // Questions that lack the same things qualify together, so it's enough to know how many there are.
 data Group { lack: Lack, score: Size }
 
+fn group_of(working: Working, narrowest: Lesson) -> Group {
+  proved require is_candidate(working.question, 9), practices(working, narrowest.focus)
+  claim every lesson: Lesson {
+    every score: Int {
+      if narrowest.is_within(lesson) {
+        result.counts_for(lesson, score) == is_at(score, lesson, working)
+      }
+    }
+  }
+
+  Group { lack: lack_of(working, narrowest), score: difficulty.of(working) }
+}
+
+fn add_one(edit sizes: Map<Group, Int>, group: Group) {
+  claim every lesson: Lesson {
+    every score: Int {
+      total(sizes.entry_list(), lesson, score)
+        == total((old sizes).entry_list(), lesson, score) + Int(group.counts_for(lesson, score))
+    }
+  }
+
+  sizes.get_or_insert(group, 0) += 1
+}
+
 pub type Survey {
   pub readonly narrowest: Lesson,
   pub readonly widest: Lesson,
   sizes: Map<Group, Int>,
 }
+  claim every lesson: Lesson {
+    every score: Int {
+      if @narrowest.is_within(lesson) and lesson.is_within(@widest) {
+        is_count(total(@sizes.entry_list(), lesson, score), lesson, score)
+      }
+    }
+  }
+
+spec fn total(groups: [MapEntry<Group, Int>], lesson: Lesson, score: Int) -> Int {
+  groups.sum(group => if group.key.counts_for(lesson, score) { group.value } else { 0 })
+}
+
+spec fn Group.counts_for(self, lesson: Lesson, score: Int) -> Bool {
+  opaque
+  @score == score and @lack.is_met_by(lesson)
+}
+
+// The groups add up to the questions that were tried, for every lesson that's wider.
+spec fn tallies(sizes: Map<Group, Int>, tried: [Working], narrowest: Lesson) -> Bool {
+  every lesson: Lesson {
+    every score: Int {
+      if narrowest.is_within(lesson) {
+        total(sizes.entry_list(), lesson, score)
+          == tried.count(working => is_at(score, lesson, working))
+      }
+    }
+  }
+}
 
 pub fn Survey.of(narrowest: Lesson, widest: Lesson) -> Survey {
+  claim identical(result.narrowest, narrowest) and identical(result.widest, widest)
+
   var sizes = Map<Group, Int>()
-  for opening in candidates.openings(widest) {
-    for question in candidates.starting_with(opening, widest) {
-      working = Working.of(question)
-      if practices(working, narrowest.focus) {
-        sizes.increment(Group { lack: lack_of(working, narrowest), score: difficulty.of(working) })
+  spec var tried: List<Working> = []
+  openings = candidates.openings(widest)
+  for done, opening in openings {
+    invariant tallies(sizes, tried, narrowest)
+    invariant tried.all_distinct(working => working.question)
+    invariant every working in tried {
+      is_in_order(working.question) and openings[..done].has(opening_of(working.question))
+    }
+
+    invariant every question: Question {
+      if is_wanted(question, widest) and openings[..done].has(opening_of(question)) {
+        tried.any(working => working.question == question)
       }
+    }
+
+    questions = candidates.starting_with(opening, widest)
+    spec before = tried
+    for at, question in questions {
+      invariant tallies(sizes, tried, narrowest)
+      invariant tried.size == before.size + at
+      invariant every earlier in 0..before.size { tried[earlier] == before[earlier] }
+      invariant every earlier in 0..at {
+        tried[before.size + earlier].question == questions[earlier]
+      }
+
+      working = Working.of(question)
+      if practices(working, narrowest.focus) { add_one(edit sizes, group_of(working, narrowest)) }
+
+      spec tried = tried + [working]
+    }
+  }
+
+  prove every lesson: Lesson {
+    every score: Int {
+      if narrowest.is_within(lesson) and lesson.is_within(widest) {
+        is_count(total(sizes.entry_list(), lesson, score), lesson, score)
+      }
+    }
+  } by {
+    if narrowest.is_within(lesson) and lesson.is_within(widest) {
+      wider_search_counts(tried, widest, lesson, score)
     }
   }
 
@@ -82,11 +218,19 @@ pub fn Survey.of(narrowest: Lesson, widest: Lesson) -> Survey {
 
 // How many questions qualify at each difficulty, for a lesson between the narrowest and the widest.
 pub fn Survey.counts(self, lesson: Lesson) -> List<Int> {
+  proved require @narrowest.is_within(lesson), lesson.is_within(@widest)
+  claim are_counts(result, lesson)
+
   var counts = List<Int>()
-  for group, size in @sizes {
-    if group.lack.is_met_by(lesson) {
-      counts.grow_to(group.score + 1, 0)
-      counts[group.score] += size
+  groups = @sizes.entry_list()
+  for done, entry in groups {
+    invariant every score: Int {
+      (counts.get(score) else 0) == total(groups[..done], lesson, score)
+    }
+
+    if entry.key.lack.is_met_by(lesson) {
+      counts.grow_to(entry.key.score + 1, 0)
+      counts[entry.key.score] += entry.value
     }
   }
 

@@ -2,7 +2,7 @@
 part of pool
 
 // The search wants each question that could be set, in one of its orders.
-proof fn nothing_is_overlooked(lesson: Lesson) {
+pub proof fn nothing_is_overlooked(lesson: Lesson) {
   claim every working: Working {
     if could_set(lesson, working) { is_wanted(in_order(working.question), lesson) }
   } by {
@@ -19,7 +19,7 @@ proof fn is_searched_for(lesson: Lesson, working: Working) {
   if not is_in_order(working.question) { values.turning_keeps_answer(working.question) }
 }
 
-proof fn repeats_are_alike(lesson: Lesson) {
+pub proof fn repeats_are_alike(lesson: Lesson) {
   claim every one: Working {
     every other: Working {
       if one.question.repeats(other.question) {
