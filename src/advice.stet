@@ -203,7 +203,6 @@ fn best_of_each_rank(request: Request, survey: Survey) -> List<Suggestion> {
   changes = additions()
   for done, change in changes {
     invariant found.size == 3 + done
-    invariant every line in found { line.is_best(request) and line.length <= request.questions }
     invariant every at, line in found {
       line.change.rank() == if at < 3 { at + 1 } else { changes[at - 3].rank() }
     }
@@ -211,8 +210,6 @@ fn best_of_each_rank(request: Request, survey: Survey) -> List<Suggestion> {
     found.push(best([change], request, survey))
   }
 
-  prove found[0].change.rank() == 1 and found[1].change.rank() == 2 and found[2].change.rank() == 3
-  prove every at, change in changes { found[at + 3].change.rank() == change.rank() }
   found
 }
 
@@ -248,10 +245,6 @@ fn additions() -> List<Change> {
 
   var changes = List<Change>()
   for bottom in 2..13 {
-    invariant every at, change in changes {
-      every earlier in 0..at { changes[earlier].rank() < change.rank() }
-    }
-
     invariant every change: Change {
       changes.has(change) == (is_addition(change) and change.rank() < 100 + bottom)
     }
@@ -260,10 +253,6 @@ fn additions() -> List<Change> {
   }
 
   for done, skill in Skill.all {
-    invariant every at, change in changes {
-      every earlier in 0..at { changes[earlier].rank() < change.rank() }
-    }
-
     invariant every change: Change {
       changes.has(change) == (is_addition(change) and change.rank() < 300 + done)
     }
@@ -272,10 +261,6 @@ fn additions() -> List<Change> {
   }
 
   for done, mistake in Mistake.all {
-    invariant every at, change in changes {
-      every earlier in 0..at { changes[earlier].rank() < change.rank() }
-    }
-
     invariant every change: Change {
       changes.has(change) == (is_addition(change) and change.rank() < 400 + done)
     }
@@ -330,6 +315,8 @@ fn best_sheets(request: Request, survey: Survey) -> Suggestion {
   var low: Count = 1, high: Int = request.sheets
   while low < high {
     invariant 1 <= low <= high <= request.sheets
+
+    // `low` sheets reach the greatest length, and one more than `high` would be too many.
     invariant min(places(counts, low), request.questions) == longest
     invariant high == request.sheets or min(places(counts, high + 1), request.questions) != longest
 

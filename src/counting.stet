@@ -56,6 +56,5 @@ pub proof fn same_choices_count_the_same(counts: [Int], one: Lesson, other: Less
 
   prove every working: Working { could_set(one, working) == could_set(other, working) } by {
     widening_loses_nothing(one, other, working)
-    widening_loses_nothing(other, one, working)
   }
 }

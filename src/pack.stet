@@ -172,9 +172,7 @@ proof fn plan_fills_every_place(
     level_has_its_count(pool, keep, score, counts.get(score) else 0)
   }
 
-  prove every score in difficulties { 0 <= score < counts.size } by {
-    count_of_positive(difficulties, score)
-  }
+  prove every score in difficulties { 0 <= score < counts.size }
 
   places_add_up(difficulties, counts, sheet_count, difficulties.size < wanted)
 }
@@ -193,13 +191,7 @@ proof fn places_add_up(difficulties: [Int], counts: [Int], sheet_count: Count, i
 
   if counts.size > 0 {
     places_add_up(difficulties, counts[..counts.size - 1], sheet_count, is_exact)
-    one_more_score(difficulties, counts.size - 1)
   }
-}
-
-proof fn one_more_score(difficulties: [Int], last: Size) {
-  claim difficulties.count(score => 0 <= score < last + 1)
-    == difficulties.count(score => 0 <= score < last) + difficulties.count_of(last)
 }
 
 // The difficulty of each question on a sheet.

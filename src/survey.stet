@@ -172,7 +172,6 @@ pub fn Survey.of(narrowest: Lesson, widest: Lesson) -> Survey {
   spec var tried: List<Working> = []
   openings = candidates.openings(widest)
   for done, opening in openings {
-    invariant tallies(sizes, tried, narrowest)
     invariant tried.all_distinct(working => working.question)
     invariant every working in tried {
       is_in_order(working.question) and openings[..done].has(opening_of(working.question))

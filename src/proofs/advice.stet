@@ -33,9 +33,6 @@ proof fn last_longest_is_best(
   claim suggestion.is_best(request)
 
   counts_give_length(counts, request, Request { ..request, sheets }, :sheets(sheets))
-  prove every score, count in counts { count >= 0 } by {
-    prove counting.is_count(count, request.lesson, score)
-  }
 
   prove every other: Change {
     if request.weighs(other) and other.rank() == 3 {
@@ -48,14 +45,7 @@ proof fn last_longest_is_best(
     if other is :sheets(count) {
       counts_give_length(counts, request, Request { ..request, sheets: count }, other)
       more_sheets_are_no_longer(counts, 1, count)
-      if count > sheets {
-        more_sheets_are_no_longer(counts, 1, sheets + 1)
-        more_sheets_are_no_longer(counts, sheets + 1, count)
-      }
-
-      spec length: Int = min(places(counts, count), request.questions)
-      prove 0 <= length <= longest
-      prove request.gives(length, other)
+      if count > sheets { more_sheets_are_no_longer(counts, sheets + 1, count) }
     }
   }
 }
@@ -63,6 +53,4 @@ proof fn last_longest_is_best(
 proof fn more_sheets_are_no_longer(counts: [Int], fewer: Int, more: Int) {
   require 1 <= fewer <= more, every count in counts { count >= 0 }
   claim 0 <= places(counts, more) <= places(counts, fewer)
-
-  sum_le(counts, count => count / max(more, 1), count => count / max(fewer, 1))
 }

@@ -12,7 +12,6 @@ proof fn wider_search_counts(tried: [Working], widest: Lesson, lesson: Lesson, s
   claim is_count(tried.count(working => is_at(score, lesson, working)), lesson, score)
 
   spec found = tried.filter(working => is_at(score, lesson, working))
-  filter_is(tried, working => is_at(score, lesson, working))
   repeats_are_alike(lesson)
   prove every working: Working {
     if could_set(lesson, working) { has_question(tried, working.question) }
@@ -24,7 +23,6 @@ proof fn wider_search_counts(tried: [Working], widest: Lesson, lesson: Lesson, s
   }
 
   prove is_sample(found, lesson, score)
-  prove misses_none(found, lesson, score)
   full_sample_is_the_count(found, lesson, score)
 }
 
@@ -61,5 +59,4 @@ proof fn is_tried(tried: [Working], widest: Lesson, working: Working) {
   nothing_is_overlooked(widest)
   spec question: Question = in_order(working.question)
   prove is_wanted(question, widest)
-  prove tried.any(other => other.question == question)
 }
