@@ -7,6 +7,7 @@ Build it with `stet build`, which needs Python 3.11 or later and a C compiler. T
     tmp/main mistakes    # the mistaken methods
     tmp/main make --skills subtract,borrow --focus borrow > borrowing.txt
     tmp/main make --skills subtract,borrow,mixed,simplify --focus borrow --denominators 2-6,8 --sheets 2 --questions 10
+    tmp/main advise --skills multiply --focus multiply    # what would fill short sheets
 
 The first `make` gives three sheets of twenty questions such as 5 − 2/3. Adding `mixed` brings in ones such as 4 1/5 − 1 3/5. The output is UTF-8 text for a fixed-width font, with a form feed between pages: all the worksheets, and then their keys. A key reads like this:
 
@@ -20,14 +21,49 @@ The first `make` gives three sheets of twenty questions such as 5 − 2/3. Addin
 | `--focus` | The one of those that every question practices | required |
 | `--questions` | Questions on each sheet | 20 |
 | `--sheets` | Worksheets, which share no question | 3 |
-| `--denominators` | Those allowed anywhere in the working, from 2 to 100 | 2-6,8,10,12 |
+| `--denominators` | Those allowed in a question and anywhere in its working, from 2 to 100 | 2-6,8,10,12 |
+| `--working-denominators` | Those also allowed on every line after the question, including a flipped divisor and the answer, from 2 to 100 | none |
 | `--max-whole` | The largest whole number in a question, from 1 to 9 | 9 |
 | `--ignore-mistakes` | Names from `mistakes`, with commas between them, that rule no question out | none |
 | `--seed` | A set number from a sheet's title. With the same options and the same version of the program, it prints that set again | random |
 
-If too few questions qualify, the sheets are shorter, and a message on standard error says why. The exit code is 1 if they would be empty, 2 for a wrong option or a missing main.foreign, and 3 if Python's check fails or the output can't be written.
+If too few questions qualify, the sheets are shorter, and a message on standard error says why and points to `advise`. The exit code is 1 if they would be empty, 2 for a wrong option or a missing main.foreign, and 3 if Python's check fails or the output can't be written.
 
 Every candidate is tried. That takes about a tenth of a second with the default denominators, and up to about half a minute with every skill and `--denominators 2-100`.
+
+## Filling a short lesson
+With the defaults, a lesson on multiplying has one question on each sheet, since a product such as 2/3 × 4/5 needs fifteenths:
+
+    $ tmp/main make --skills multiply --focus multiply > products.txt
+    worksheets: each sheet has 1 question, not 20. Only 7 questions qualify, and the 3 sheets have to match without sharing any. Run `worksheets advise` with the same options to see what would help.
+
+    $ tmp/main advise --skills multiply --focus multiply
+    Questions on each sheet: 1 of 20
+    20 with --working-denominators 2-36
+    7 with --sheets 1
+    6 with --skills multiply,improper
+    3 with --skills multiply,simplify
+    2 with --denominators 2-6,8-10,12
+    2 with --ignore-mistakes wrong_operation
+
+Each line has an option's whole new value, so put the one that you like at the end of your command:
+
+    $ tmp/main make --skills multiply --focus multiply --working-denominators 2-36 > products.txt
+
+Now 67 questions qualify, and all three sheets are full. Fifteenths are in the answers, and never in the questions.
+
+`advise` takes the options of `make`, and `--seed` has no effect. It prints no questions, and exits with 0 even if none qualifies. Its first line gives the length of the sheets that `make` would print, or 0 if it would print none, and then `--questions`. If the sheets are short, it weighs these changes, each one alone:
+
+1. Adding all of 2 to N to your working denominators, for N up to 100.
+2. Raising `--max-whole`.
+3. Lowering `--sheets`.
+4. Adding one denominator from 2 to 12 to `--denominators`, smallest first.
+5. Adding one skill, in the order of `skills`.
+6. Ignoring one more mistake, in the order of `mistakes`.
+
+Each of the first three gives one line at most: the smallest change that reaches the greatest length it can, which never counts past `--questions`. The last three give a line for each denominator, skill or mistake. A change is listed only if it makes the sheets longer. The longest comes first, and ties keep the order above. If there are none, the second line is `No single change helps.`
+
+Advice takes under half a second with the default denominators, and at most about as long as the widest `make`.
 
 ## Ignoring a mistake
 Some lessons can't avoid a mistake. In tenths, "borrows ten" gets every borrowing question right, so there are none unless you ignore it:
@@ -45,7 +81,7 @@ Then 35 questions qualify. Every other mistake still counts, so 9 − 9/10 stays
 **Proved,** from the options once they've been read, as far as the questions and lines that are handed to the page layout:
 - Every line of a worked answer equals the question exactly, and the last is a number in lowest terms with no whole left in its fraction.
 - Every question needs the emphasized skill, and none that you didn't choose. The skills are the ones that the question's own numbers call for. A sum or a difference is worked in the lowest common denominator, and a fraction is reduced only on a `simplify` step.
-- No line has a denominator that you didn't allow, apart from 1, and no question has a whole number above `--max-whole`.
+- No question has a denominator outside `--denominators`, and no line of its working has one outside both lists, apart from 1. No question has a whole number above `--max-whole`.
 - No line multiplies a top above 12, even after a divisor is flipped.
 - No listed mistake that you haven't ignored gets a question right, whether it's made on the question or on a later line of its key. The methods are written out a second time, for the proof, in src/luck.stet, and the program finds just the answers that they give. Whether children make those mistakes in that way is a judgment.
 - The mistakes to check for under a question are just the ignored ones that get it right, on any line. Each comes once, in the order of `mistakes`.
@@ -54,6 +90,11 @@ Then 35 questions qualify. Every other mistake still counts, so 9 − 9/10 stays
 - Each question has the same difficulty score as the one in its place on the other sheets, and the scores never fall along a sheet.
 - You get the number of sheets that you asked for, with no more questions than you asked for. They're shorter, or there are none, only if no difficulty has another qualifying question for each sheet. That counts every question that the rules in NOTES.md allow.
 - Before sheets are printed, a message goes to standard error if they're short, and not otherwise. There's also one whenever `make` gives up. What the messages say is only tested.
+
+**Proved** of advice, from the options once they've been read, as far as the changes and lengths that are handed to its wording:
+- The first length is that of the sheets that `make` deals, and each other length is that of the sheets it deals with the listed change, whatever the set number. `make` still prints them only if Python's check passes.
+- Each listed change makes the sheets longer, and no line that's called for above is missing or repeated. A line for working denominators, `--max-whole` or `--sheets` has the smallest change that reaches the greatest length.
+- The longest comes first, and ties keep the order above.
 
 The proofs are about runs that finish. They don't rule out a crash, as from running out of memory.
 
@@ -68,5 +109,6 @@ It's proved that Python is sent every line, and every answer of each mistake tha
 - The scoring of difficulty, which is a judgment, and that a sheet draws evenly on the scores and fairly on the questions.
 - The order of the steps before the answer, the hints beside them, and the spacing of the pages, including where the "Check the working for" line starts.
 - The wording of the messages, and their count of the questions that qualify.
+- The wording of advice, including that each option as it's written makes just the change that was weighed, and how long advice takes.
 
-test/model.py compares what the program prints with a separate model in Python, for 177 lessons, of which 45 ignore mistakes. slow/largest_ignoring.sh runs the widest search with all sixteen ignored. Run it by hand in an empty folder, with the built program's full path in `PROGRAM`.
+test/model.py compares what the program prints with a separate model in Python, for 221 lessons, of which 67 ignore mistakes and 44 have working denominators. slow/largest_ignoring.sh runs the widest search with all sixteen mistakes ignored, and slow/largest_advice.sh times advice on it. slow/advice.py compares the advice on 60 lessons with what `make` prints for every change. Run those three by hand in an empty folder, with the built program's full path in `PROGRAM`.
