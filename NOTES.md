@@ -1,17 +1,19 @@
 # Notes
 
 ## Open questions
-None.
+- Should a short key keep the "Check the working for:" line? The ticket gives each question one line and doesn't mention ignored mistakes, but rule 4 has the key name them, or a lucky answer would be marked right. So it's kept, on a line of its own under the question. It appears only with `--ignore-mistakes`, and only where an ignored mistake gets the question right.
 
 ## Rules that must always hold
 1. Every line of a worked answer equals the question exactly.
 2. No question needs a skill that I didn't choose, and every question practices the skill that I emphasized. No question has a denominator outside `--denominators`, and no line of its working has one outside both that and `--working-denominators`, apart from 1. Ignoring a mistake never lets in another skill or denominator.
 3. No mistake that I haven't ignored gets a question right, on any line of its working, even if an ignored one gets it right too.
-4. Under each question, the key names every ignored mistake that gets it right, on any line, and no other. The children's worksheets show no sign of it.
+4. Under each question, the key, worked or short, names every ignored mistake that gets it right, on any line, and no other. The children's worksheets show no sign of it.
 5. No question appears twice, on one worksheet or on two of a run. If too few qualify, the sheets are shorter, and I'm told.
 6. The worksheets match in difficulty, score for score, even if that shortens them, and each runs from easy to hard.
-7. Nothing is printed unless Python's fractions module agrees with the values, on every line and for every mistake that I haven't ignored, and the pages read back as the questions, lines and named mistakes that were worked.
+7. Nothing is printed unless Python's fractions module agrees with the values, on every line and for every mistake that I haven't ignored, and the pages read back as the questions, lines and named mistakes that were worked. A short key shows only the last line, but the values of all of them are still checked.
 8. Advice is true and complete. `make` with a listed change prints sheets of exactly that length, whatever the set number, and no line that README.md calls for is missing.
+9. A set number prints the same worksheets with either key.
+10. Each answer on a short key is the one that the worked key ends with, under the same number.
 
 ## Other rules
 - A question has two numbers above zero, at least one fraction, and an answer above zero. Its fractions are proper.
@@ -26,7 +28,8 @@ None.
 - A mistake is one slip, with the rest done right. If it leaves a top that's too large to take away, both borrowing and taking the smaller from the larger are tried.
 - `--ignore-mistakes` takes any of the names that `mistakes` lists, in any order, and a name that's given twice counts once. An unknown name or an empty list is a wrong option.
 - A question that's let in by ignoring a mistake, or by a working denominator, is scored, drawn and counted like any other.
-- The key's "Check the working for:" line ends the worked answer, starts under the equals signs and doesn't move the hints. It names each mistake once, in the order of `mistakes`, and stays one line however long it is.
+- The key's "Check the working for:" line comes under the finished answer and starts under the equals signs, on either key. It moves neither the hints nor the equals signs. It names each mistake once, in the order of `mistakes`, and stays one line however long it is.
+- A short key has no blank lines between questions, and no line ends in a space. Each key is padded by itself, to its own longest question.
 - A sum or a product that's turned around is a repeat. Questions that only have the same value or answer aren't.
 - Difficulty is a score for each skill that's needed, plus one for the size of the denominator or the product. A sheet draws as evenly as it can on all the scores.
 - An option that's given twice takes its last value, so lists need commas.
