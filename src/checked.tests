@@ -132,6 +132,49 @@ test "Python refuses pages that are misnumbered or out of line" {
   expect Checker.read_back(two_pages().replace(right, wrong)) fails glue.LibraryError { .. }
 }
 
+fn short_key_page() -> Text {
+  [
+    "Fractions: set 7, worksheet 1, answer key",
+    "",
+    "1)  5 − 2/3        = 4 1/3",
+    "                   Check the working for: ten_borrowed, first_flipped",
+    "2)  2 1/12 + 11/12 = 3",
+    "",
+  ].join("\n")
+}
+
+test "Python reads what a short key says" {
+  expect Checker.read_back(short_key_page()).keys == [
+    [
+      Solution {
+        question: calculation("5 − 2/3"),
+        lines: [:number(number("4 1/3"))],
+        to_check_for: [:ten_borrowed, :first_flipped],
+      },
+      Solution {
+        question: calculation("2 1/12 + 11/12"),
+        lines: [:number(number("3"))],
+        to_check_for: [],
+      },
+    ],
+  ]
+}
+
+test "Python refuses a short key that's misnumbered, or has more or less than its answers" {
+  (right, wrong) = each(
+    ("2)", "3)"),
+    (" = 3", ""),
+    (" = 3", " = "),
+    ("= 3", "= 3  add"),
+    ("= 3\n", "= 3\n    = 3\n"),
+    ("\n2)", "\n\n2)"),
+    ("ten_borrowed", "tenths"),
+    ("first_flipped\n", "first_flipped\n    Check the working for: ten_carried\n"),
+  )
+
+  expect Checker.read_back(short_key_page().replace(right, wrong)) fails glue.LibraryError { .. }
+}
+
 type Misprint =
   | swapped_questions
   | swapped_keys

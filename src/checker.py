@@ -73,6 +73,20 @@ def unstack(row):
 
 
 def read_key(body):
+    is_short = "=" in body.partition("\n")[0]
+    return read_short_key(body) if is_short else read_worked_key(body)
+
+
+def read_short_key(body):
+    solutions = []
+    for block in re.split(r"\n(?= *\d)", body.rstrip("\n")):
+        number, question, answer, reminder = parts(r" *(\d+)\)  (.*?) += (.*)(?:\n(.*))?", block)
+        to_check_for = [] if reminder is None else read_reminder(reminder)
+        add_numbered(solutions, number, Solution(read_calculation(question), [read_line(answer)], to_check_for))
+    return solutions
+
+
+def read_worked_key(body):
     solutions = []
     for block in body.rstrip("\n").split("\n\n"):
         heading, *steps = block.split("\n")

@@ -9,6 +9,8 @@ pub data Entry { question: Text, lines: List<Text>, mistaken: List<Text> }
 
 // What the pages say, in the order of their numbers.
 pub data Reading { worksheets: List<List<Calculation>>, keys: List<List<Solution>> }
+
+// A short key has just one line for each question, which is its answer.
 pub data Solution { question: Calculation, lines: List<Line>, to_check_for: List<Mistake> }
 
 pub port Checker {
