@@ -4,14 +4,14 @@ import ./luck
 import ./mistakes { Attempt, Mistake }
 import ./numbers { Calculation, Line, Number }
 import ./pack { Pack }
-import ./pages
+import ./pages { KeyStyle }
 import ./working { Working }
 
 pub check Checked { pub text: Text }
 
 pub data Disagreement { fault: Text }
 
-pub fn Checked.of(pack: Pack, seed: Int) -> Checked {
+pub fn Checked.of(pack: Pack, seed: Int, style: KeyStyle) -> Checked {
   claim if succeeds {
     any Checker.find_faults(entries) returned faults {
       faults.is_empty() and every sheet in pack.sheets {
@@ -22,7 +22,7 @@ pub fn Checked.of(pack: Pack, seed: Int) -> Checked {
 
   claim if succeeds {
     any Checker.read_back(text) returned reading {
-      text == result.text and shows(reading, pack.sheets, pack.lesson.ignored)
+      text == result.text and shows(reading, pack.sheets, pack.lesson.ignored, style)
     }
   }
 
@@ -32,24 +32,29 @@ pub fn Checked.of(pack: Pack, seed: Int) -> Checked {
   )
   if faults.first() is some(fault) { fail Disagreement { fault } }
 
-  text = pages.render(pack, seed)
-  if not is_faithful(Checker.read_back(text), pack.sheets, ignored) {
+  text = pages.render(pack, seed, style)
+  if not is_faithful(Checker.read_back(text), pack.sheets, ignored, style) {
     fail Disagreement { fault: "the pages don't show the questions and answers that were worked" }
   }
 
   Checked { text }
 }
 
-// Each question is in the same place on its worksheet and its key, which has all of its lines
-// and names the ignored mistakes that get it right.
-spec fn shows(reading: Reading, sheets: [List<Working>], ignored: Set<Mistake>) -> Bool {
+// Each question is in the same place on its worksheet and its key, which has all of its lines,
+// or just the last if it's short, and names the ignored mistakes that get it right.
+spec fn shows(
+  reading: Reading,
+  sheets: [List<Working>],
+  ignored: Set<Mistake>,
+  style: KeyStyle,
+) -> Bool {
   reading.worksheets.size == sheets.size
     and reading.keys.size == sheets.size
     and every number, sheet in sheets {
       (worksheet, key) = (reading.worksheets[number], reading.keys[number])
       worksheet.size == sheet.size and key.size == sheet.size and every at, working in sheet {
         worksheet[at] == working.question
-          and solves(key[at], working)
+          and (if style == :short { answers(key[at], working) } else { solves(key[at], working) })
           and luck.are_flukes(key[at].to_check_for, working, ignored)
       }
     }
@@ -70,24 +75,41 @@ spec fn solves(solution: Solution, working: Working) -> Bool {
     }
 }
 
+spec fn answers(solution: Solution, working: Working) -> Bool {
+  solution.question == working.question
+    and solution.lines is [:number(number)]
+    and working.steps.last() is some(step)
+    and step.line is :number(worked)
+    and is_printed(number, worked)
+}
+
 spec fn is_printed(number: Number, worked: Number) -> Bool {
   number.whole == worked.whole
     and number.top == worked.top
     and number.bottom == if worked.top > 0 { worked.bottom } else { 1 }
 }
 
-fn is_faithful(reading: Reading, sheets: [List<Working>], ignored: Set<Mistake>) -> Bool {
-  claim if result { shows(reading, sheets, ignored) }
+fn is_faithful(
+  reading: Reading,
+  sheets: [List<Working>],
+  ignored: Set<Mistake>,
+  style: KeyStyle,
+) -> Bool {
+  claim if result { shows(reading, sheets, ignored, style) }
 
   reading.worksheets
       == sheets.map(sheet => sheet.map(working => Calculation { ..working.question }))
-    and reading.keys == sheets.map(sheet => sheet.map(working => solution_of(working, ignored)))
+    and reading.keys
+      == sheets.map(sheet => sheet.map(working => solution_of(working, ignored, style)))
 }
 
-fn solution_of(working: Working, ignored: Set<Mistake>) -> Solution {
+fn solution_of(working: Working, ignored: Set<Mistake>, style: KeyStyle) -> Solution {
   Solution {
     question: working.question,
-    lines: working.steps.map(step => as_printed(step.line)),
+    lines: match style {
+      :worked => working.steps.map(step => as_printed(step.line))
+      :short => [as_printed(:number(working.answer))]
+    },
     to_check_for: mistakes.to_check_for(working, ignored),
   }
 }

@@ -32,15 +32,15 @@ fn main() -> u8 {
 
 fn make(options: Make) -> u8 {
   claim before io.write_stdout(bytes) {
-    any Checked.of(_, _) returned checked { bytes == checked.text.bytes }
+    any Checked.of(_, _, _) returned checked { bytes == checked.text.bytes }
   }
 
   claim never uses Stdout except [io.write_stdout]
   claim io.write_stdout.calls.size <= 1
-  claim before Checked.of(pack, _) { is_as_asked(pack, options) }
+  claim before Checked.of(pack, _, _) { is_as_asked(pack, options) }
 
   // The sheets have the length that advice promises.
-  claim before Checked.of(pack, _) {
+  claim before Checked.of(pack, _, _) {
     every length: Int {
       if is_length(length, pack.lesson, options.sheets, options.questions) {
         length == pack.difficulties.size
@@ -50,7 +50,7 @@ fn make(options: Make) -> u8 {
 
   // The teacher is warned just when the sheets are short, and is told if nothing is printed.
   claim before print(_) {
-    any Checked.of(pack, _) returned _ {
+    any Checked.of(pack, _, _) returned _ {
       if pack.difficulties.size < options.questions {
         Log.line called
       } else {
@@ -72,7 +72,7 @@ fn make(options: Make) -> u8 {
     return report(1, "nothing was printed. {shortage(e.qualifying, options.sheets)}")
   }
 
-  checked = Checked.of(pack, seed) catch e {
+  checked = Checked.of(pack, seed, :worked) catch e {
     return match e {
       Disagreement(found) => report(3, "nothing was printed, since Python found that {found.fault}")
       glue.LibraryError(error) =>

@@ -10,13 +10,20 @@ const page_break = "\x0c"
 const per_row = 2
 const column_width = 40
 
+pub type KeyStyle = worked | short
+
 // The keys come last, so that they can be kept back from the class.
-pub fn render(pack: Pack, seed: Int) -> Text {
+pub fn render(pack: Pack, seed: Int, style: KeyStyle) -> Text {
   var worksheets = List<Text>(), keys = List<Text>()
   for at, sheet in pack.sheets {
     title = "Fractions: set {seed}, worksheet {at + 1}"
     worksheets.push("{title}\n\nName: {"_".repeat(30)}\n\n{questions(sheet)}")
-    keys.push("{title}, answer key\n\n{answers(sheet, pack.lesson.ignored)}")
+    answers = match style {
+      :worked => worked_answers(sheet, pack.lesson.ignored)
+      :short => short_answers(sheet, pack.lesson.ignored)
+    }
+
+    keys.push("{title}, answer key\n\n{answers}")
   }
 
   (worksheets + keys).join(page_break)
@@ -71,7 +78,7 @@ fn Stacked.pad_to(edit self, width: Size) {
   @add_text(" ".repeat(max(width - @middle.char_count(), 0)))
 }
 
-fn answers(sheet: [Working], ignored: Set<Mistake>) -> Text {
+fn worked_answers(sheet: [Working], ignored: Set<Mistake>) -> Text {
   var rows = List<List<Text>>()
   for at, working in sheet {
     if at > 0 { rows.push([]) }
@@ -83,13 +90,27 @@ fn answers(sheet: [Working], ignored: Set<Mistake>) -> Text {
   table_text = unicode.format_table(rows, [])
   var blocks = List<Text>()
   for at, block in table_text.trim_end().split_text("\n\n").list() {
-    indent = " ".repeat(label(at, sheet).size + 2)
-    names = mistakes.to_check_for(sheet[at], ignored).map(mistake => mistake.name).join(", ")
-    reminder = if names.is_empty() { "" } else { "{indent}Check the working for: {names}\n" }
-    blocks.push("{block}\n{reminder}")
+    blocks.push("{block}\n{reminder(sheet[at], ignored, label(at, sheet).size + 2)}")
   }
 
   blocks.join("\n")
+}
+
+fn short_answers(sheet: [Working], ignored: Set<Mistake>) -> Text {
+  width = sheet.map(working => "{working.question}".char_count()).max() else return ""
+  var text = ""
+  for at, working in sheet {
+    asked = "{label(at, sheet)}  {"{working.question}".pad_end(width)} "
+    text.add("{asked}= {working.answer}\n{reminder(working, ignored, asked.char_count())}")
+  }
+
+  text
+}
+
+// A whole line, or nothing if no ignored mistake gets the question right.
+fn reminder(working: Working, ignored: Set<Mistake>, indent: Size) -> Text {
+  names = mistakes.to_check_for(working, ignored).map(mistake => mistake.name).join(", ")
+  if names.is_empty() { "" } else { "{" ".repeat(indent)}Check the working for: {names}\n" }
 }
 
 // The bracket keeps a question's number from being read as a part of it.
