@@ -72,7 +72,7 @@ fn make(options: Make) -> u8 {
     return report(1, "nothing was printed. {shortage(e.qualifying, options.sheets)}")
   }
 
-  checked = Checked.of(pack, seed, :worked) catch e {
+  checked = Checked.of(pack, seed, options.key) catch e {
     return match e {
       Disagreement(found) => report(3, "nothing was printed, since Python found that {found.fault}")
       glue.LibraryError(error) =>

@@ -104,6 +104,11 @@ test "a wrong option is refused" with scenarios {
       "--working-denominators 2-101",
       "--working-denominators 1",
       "--working-denominators ,",
+      "--key long",
+      "--key Short",
+      "--key s",
+      "--key short,worked",
+      "--key",
     ] {
       result = run_command("{borrowing} {option}")
       expect result.exit_code == 2
@@ -342,6 +347,238 @@ test "working denominators up to 36 give 67 products" with scenarios {
   })
 }
 
+test "a short key has ten answers on ten lines" with scenarios {
+  with_tool(() => {
+    lesson = "make --skills subtract,borrow --focus borrow --sheets 1 --questions 10 --seed 7"
+    worksheet = """
+      Fractions: set 7, worksheet 1
+
+      Name: ______________________________
+
+
+                  1                                       1
+       1)   1  −  ─  =                         2)   1  −  ─  =
+                  3                                       4
+
+
+                  2                                       1
+       3)   4  −  ─  =                         4)   6  −  ─  =
+                  5                                       5
+
+
+                  4                                       3
+       5)   8  −  ─  =                         6)   4  −  ─  =
+                  5                                       8
+
+
+                  3                                        1
+       7)   5  −  ─  =                         8)   3  −  ──  =
+                  8                                       12
+
+
+                   1                                       7
+       9)   4  −  ──  =                       10)   8  −  ──  =
+                  12                                      12
+
+
+      """
+    key = """
+      Fractions: set 7, worksheet 1, answer key
+
+       1)  1 − 1/3  = 2/3
+       2)  1 − 1/4  = 3/4
+       3)  4 − 2/5  = 3 3/5
+       4)  6 − 1/5  = 5 4/5
+       5)  8 − 4/5  = 7 1/5
+       6)  4 − 3/8  = 3 5/8
+       7)  5 − 3/8  = 4 5/8
+       8)  3 − 1/12 = 2 11/12
+       9)  4 − 1/12 = 3 11/12
+      10)  8 − 7/12 = 7 5/12
+
+      """
+    expect run_command("{lesson} --key short")
+      == CommandResult { exit_code: 0, stdout: "{worksheet}\x0c{key}" }
+  })
+}
+
+test "each short key is padded by itself" with scenarios {
+  with_tool(() => {
+    lesson = "make --skills subtract,borrow,mixed,related --focus borrow --sheets 2 --questions 2 --seed 12"
+    first_worksheet = """
+      Fractions: set 12, worksheet 1
+
+      Name: ______________________________
+
+
+             2     3                                 1     5
+      1)   3 ─  −  ─  =                       2)   5 ─  −  ─  =
+             4     4                                 2     8
+
+
+      """
+    second_worksheet = """
+      Fractions: set 12, worksheet 2
+
+      Name: ______________________________
+
+
+                   1                                 1       1
+      1)   8  −  5 ─  =                       2)   7 ─  −  4 ─  =
+                   4                                 8       2
+
+
+      """
+    first_key = """
+      Fractions: set 12, worksheet 1, answer key
+
+      1)  3 2/4 − 3/4 = 2 3/4
+      2)  5 1/2 − 5/8 = 4 7/8
+
+      """
+    second_key = """
+      Fractions: set 12, worksheet 2, answer key
+
+      1)  8 − 5 1/4     = 2 3/4
+      2)  7 1/8 − 4 1/2 = 2 5/8
+
+      """
+    expect run_command("{lesson} --key short") == CommandResult {
+      exit_code: 0,
+      stdout: "{first_worksheet}\x0c{second_worksheet}\x0c{first_key}\x0c{second_key}",
+    }
+  })
+}
+
+test "a short key has the finished answers to divisions" with scenarios {
+  with_tool(() => {
+    lesson = "make --skills multiply,divide,improper,carry,simplify --focus divide --sheets 1 --questions 4 --seed 5"
+    worksheet = """
+      Fractions: set 5, worksheet 1
+
+      Name: ______________________________
+
+
+           1     2                                 2     1
+      1)   ─  ÷  ─  =                         2)   ─  ÷  ─  =
+           3     5                                 5     5
+
+
+           4     1                                 5     1
+      3)   ─  ÷  ─  =                         4)   ─  ÷  ─  =
+           5     6                                 6     8
+
+
+      """
+    key = """
+      Fractions: set 5, worksheet 1, answer key
+
+      1)  1/3 ÷ 2/5 = 5/6
+      2)  2/5 ÷ 1/5 = 2
+      3)  4/5 ÷ 1/6 = 4 4/5
+      4)  5/6 ÷ 1/8 = 6 2/3
+
+      """
+    expect run_command("{lesson} --key short")
+      == CommandResult { exit_code: 0, stdout: "{worksheet}\x0c{key}" }
+  })
+}
+
+test "a short sheet has its warning with a short key too" with scenarios {
+  with_tool(() => {
+    lesson = "make --skills subtract --focus subtract --denominators 3 --sheets 1 --seed 1"
+    worksheet = """
+      Fractions: set 1, worksheet 1
+
+      Name: ______________________________
+
+
+           2     1
+      1)   ─  −  ─  =
+           3     3
+
+
+      """
+    key = """
+      Fractions: set 1, worksheet 1, answer key
+
+      1)  2/3 − 1/3 = 1/3
+
+      """
+    expect run_command("{lesson} --key short") == CommandResult {
+      exit_code: 0,
+      stdout: "{worksheet}\x0c{key}",
+      stderr: "worksheets: each sheet has 1 question, not 20. Only 1 question qualifies. {see_advice}\n",
+    }
+  })
+}
+
+test "the last --key counts" with scenarios {
+  with_tool(() => {
+    lesson = "make --skills multiply --focus multiply --working-denominators 2-36 --sheets 1 --questions 3 --seed 2"
+    worksheet = """
+      Fractions: set 2, worksheet 1
+
+      Name: ______________________________
+
+
+           1     1                                 3     3
+      1)   ─  ×  ─  =                         2)   ─  ×  ─  =
+           2     2                                 4     4
+
+
+           1      5
+      3)   ─  ×  ──  =
+           3     12
+
+
+      """
+    key = """
+      Fractions: set 2, worksheet 1, answer key
+
+      1)    1/2 × 1/2
+          = 1/4         multiply
+
+      2)    3/4 × 3/4
+          = 9/16        multiply
+
+      3)    1/3 × 5/12
+          = 5/36        multiply
+
+      """
+    expect run_command("{lesson} --key short --key worked")
+      == CommandResult { exit_code: 0, stdout: "{worksheet}\x0c{key}" }
+  })
+}
+
+test "a short key still says whose working to check" with scenarios {
+  with_tool(() => {
+    lesson = "make --skills multiply,divide,improper,carry --focus divide --denominators 3 --max-whole 2 --sheets 1 --questions 3 --seed 3"
+    result = run_command("{lesson} --ignore-mistakes first_flipped --key short")
+    expect result.exit_code == 0 and result.stdout.cut('\x0c').1 == """
+      Fractions: set 3, worksheet 1, answer key
+
+      1)  1/3 ÷ 1/3 = 1
+                    Check the working for: first_flipped
+      2)  2/3 ÷ 1/3 = 2
+      3)  2 ÷ 1/3   = 6
+
+      """
+  })
+}
+
+test "the key changes neither the worksheets, the messages nor the exit code" with scenarios {
+  with_tool(() => {
+    lesson = "{borrowing} --seed 7 --denominators {each("2-12", "3", "2")}"
+    worked = run_command(lesson)
+    expect run_command("{lesson} --key worked") == worked
+
+    short = run_command("{lesson} --key short")
+    expect short.exit_code == worked.exit_code and short.stderr == worked.stderr
+    expect short.stdout.cut_text("answer key").0 == worked.stdout.cut_text("answer key").0
+  })
+}
+
 fn expect_advice(options: Str, lines: Str) {
   with_tool(() => {
     expect run_command("advise {options}") == CommandResult { exit_code: 0, stdout: "{lines}\n" }
@@ -407,6 +644,24 @@ test "advice says so if no single change helps" with scenarios {
   expect_advice(
     "--skills divide --focus divide --denominators 2",
     "Questions on each sheet: 0 of 20\nNo single change helps.",
+  )
+}
+
+test "advice is the same with either key" with scenarios {
+  expect_advice(
+    "--skills multiply,divide --focus divide --key {each("short", "worked")}",
+    """
+      Questions on each sheet: 6 of 20
+      20 with --working-denominators 2-32
+      20 with --sheets 1
+      20 with --skills multiply,divide,carry
+      15 with --skills multiply,divide,simplify
+      13 with --denominators 2-8,10,12
+      13 with --denominators 2-6,8,10-12
+      11 with --denominators 2-6,8-10,12
+      10 with --skills multiply,divide,improper
+      7 with --ignore-mistakes wrong_operation
+      """,
   )
 }
 

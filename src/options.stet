@@ -3,14 +3,16 @@ import cli
 import ./lesson { Denominator, Lesson, MaxWhole }
 import ./mistakes { Mistake }
 import ./pack { Count }
+import ./pages { KeyStyle }
 import ./skills { Skill }
 
 // Prints fraction worksheets that need only the skills a class has learned, with worked answers.
 pub type Command =
-  | make(Make)    // print worksheets and their answer keys
-  | advise(Make)  // list the changes that would make short sheets longer. --seed has no effect
-  | skills        // list the skills
-  | mistakes      // list the mistaken methods, which get no question right unless they're ignored
+  | make(Make)  // print worksheets and their answer keys
+  // list the changes that would make short sheets longer. --seed and --key have no effect
+  | advise(Make)
+  | skills    // list the skills
+  | mistakes  // list the mistaken methods, which get no question right unless they're ignored
 
 pub Command is cli.Cli
 
@@ -27,6 +29,8 @@ pub data Make {
   seed: Int?,               // the set number of worksheets to print again
   // the mistakes that may get a question right, as in ten_borrowed,ten_carried. The key says where
   ignore_mistakes: Mistakes?,
+  // a worked key has every step, and --key short has just the answers, as in 6 − 3/4 = 5 1/4
+  key: KeyStyle = :worked,
 } where skills.list.has(focus), "--focus has to be one of --skills"
 
 pub Make is cli.Cli {
@@ -34,7 +38,8 @@ pub Make is cli.Cli {
   focus as "--focus SKILL",
   denominators as "--denominators LIST",
   working_denominators as "--working-denominators LIST",
-  ignore_mistakes as "--ignore-mistakes LIST"
+  ignore_mistakes as "--ignore-mistakes LIST",
+  key as "--key STYLE"
 }
 
 pub spec fn Make.asks_for(self, lesson: Lesson) -> Bool {
