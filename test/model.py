@@ -231,11 +231,33 @@ def read_key(page, ignored):
     return questions
 
 
-def printed_sheets(options, ignored):
+def shortened(page):
+    """Turns a worked key into a short one, and leaves a worksheet as it is."""
+    title, *blocks = page.rstrip("\n").split("\n\n")
+    if not title.endswith("answer key"):
+        return page
+    calculated = [re.findall(r"[)=] +(.*?)(?:  |$)", block, re.M) for block in blocks]
+    width = max(len(question) for question, *_ in calculated)
+    lines = [title, ""]
+    for number, (block, (question, *_, answer)) in enumerate(zip(blocks, calculated), 1):
+        lines.append(f"{number:>{len(str(len(blocks)))}})  {question:<{width}} = {answer}")
+        lines += [" " * lines[-1].index("=") + reminder for reminder in re.findall("Check.*", block)]
+    return "\n".join(lines) + "\n"
+
+
+def make(options):
+    return subprocess.run([os.environ["PROGRAM"], "make", *options.split()], capture_output=True, encoding="utf-8")
+
+
+def printed_sheets(options, ignored, with_short_key=False):
     """Returns the sheets, and what the teacher was told."""
     if ignored:
         options += f" --ignore-mistakes {','.join(ignored)}"
-    run = subprocess.run([os.environ["PROGRAM"], "make", *options.split()], capture_output=True, encoding="utf-8")
+    run = make(options)
+    if with_short_key:
+        short = make(f"{options} --key short")
+        assert (short.returncode, short.stderr) == (run.returncode, run.stderr), options
+        assert short.stdout.split("\f") == [*map(shortened, run.stdout.split("\f"))], options
     if run.returncode == 1 and run.stdout == "" and "nothing was printed" in run.stderr:
         return [], run.stderr
     assert run.returncode == 0, (options, run.stderr)
@@ -260,7 +282,7 @@ def check_lesson(fair, skills, focus, options, ignored=()):
     everything = sum(printed_sheets(f"{options} --sheets 1 --questions 1000000", ignored)[0], [])
     assert sorted(everything) == sorted(expected), (options, list(set(everything) ^ expected)[:5])
 
-    sheets, message = printed_sheets(options, ignored)
+    sheets, message = printed_sheets(options, ignored, with_short_key=True)
     dealt = sum(sheets, [])
     assert len(set(dealt)) == len(dealt) and set(dealt) <= expected, options
     if len(expected) >= 100:
