@@ -39,6 +39,15 @@ fn make(options: Make) -> u8 {
   claim io.write_stdout.calls.size <= 1
   claim before Checked.of(pack, _, _) { is_as_asked(pack, options) }
 
+  // The key that she chose goes only to the layout, and has no say in which questions are dealt.
+  claim before Checked.of(pack, seed, style) {
+    style == options.key
+      and (if options.seed is some(given) { seed == given })
+      and any Pack.make(_, _, _, dealt_by) returned dealt {
+        dealt_by == seed and identical(dealt, pack)
+      }
+  }
+
   // The sheets have the length that advice promises.
   claim before Checked.of(pack, _, _) {
     every length: Int {
