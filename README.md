@@ -1,5 +1,5 @@
 # Fraction Worksheet Maker
-Prints fraction worksheets that need only the skills a class has learned. Each has a worked answer key, and no question that a listed mistake gets right by luck, unless you choose to ignore that mistake.
+Prints fraction worksheets that need only the skills a class has learned. Each has an answer key, worked or short, and no question that a listed mistake gets right by luck, unless you choose to ignore that mistake.
 
 Build it with `stet build`, which needs Python 3.11 or later and a C compiler. That writes tmp/main, and the folder tmp/main.foreign that has to stay beside it.
 
@@ -9,7 +9,7 @@ Build it with `stet build`, which needs Python 3.11 or later and a C compiler. T
     tmp/main make --skills subtract,borrow,mixed,simplify --focus borrow --denominators 2-6,8 --sheets 2 --questions 10
     tmp/main advise --skills multiply --focus multiply    # what would fill short sheets
 
-The first `make` gives three sheets of twenty questions such as 5 − 2/3. Adding `mixed` brings in ones such as 4 1/5 − 1 3/5. The output is UTF-8 text for a fixed-width font, with a form feed between pages: all the worksheets, and then their keys. A key reads like this:
+The first `make` gives three sheets of twenty questions such as 5 − 2/3. Adding `mixed` brings in ones such as 4 1/5 − 1 3/5. The output is UTF-8 text for a fixed-width font, with a form feed between pages: all the worksheets, and then their keys. A worked key reads like this:
 
     1)    9 − 2/3
         = 8 3/3 − 2/3     borrow one whole
@@ -25,11 +25,27 @@ The first `make` gives three sheets of twenty questions such as 5 − 2/3. Addin
 | `--working-denominators` | Those also allowed on every line after the question, including a flipped divisor and the answer, from 2 to 100 | none |
 | `--max-whole` | The largest whole number in a question, from 1 to 9 | 9 |
 | `--ignore-mistakes` | Names from `mistakes`, with commas between them, that rule no question out | none |
+| `--key` | `worked` for every step, or `short` for just the answers | worked |
 | `--seed` | A set number from a sheet's title. With the same options and the same version of the program, it prints that set again | random |
 
 If too few questions qualify, the sheets are shorter, and a message on standard error says why and points to `advise`. The exit code is 1 if they would be empty, 2 for a wrong option or a missing main.foreign, and 3 if Python's check fails or the output can't be written.
 
 Every candidate is tried. That takes about a tenth of a second with the default denominators, and up to about half a minute with every skill and `--denominators 2-100`.
+
+## A short key for marking
+`--key short` puts each question on one line with its finished answer, so that you can lay the key beside a child's sheet and read straight down:
+
+    tmp/main make --skills subtract,borrow --focus borrow --sheets 1 --questions 3 --seed 7 --key short
+
+Its key is:
+
+    Fractions: set 7, worksheet 1, answer key
+
+    1)  6 − 3/4  = 5 1/4
+    2)  8 − 7/8  = 7 1/8
+    3)  8 − 5/12 = 7 7/12
+
+A set number prints the same worksheets with either key. So for a child who's stuck, run the command again with the sheet's set number as `--seed`, and `--key worked`.
 
 ## Filling a short lesson
 With the defaults, a lesson on multiplying has one question on each sheet, since a product such as 2/3 × 4/5 needs fifteenths:
@@ -52,7 +68,7 @@ Each line has an option's whole new value, so put the one that you like at the e
 
 Now 67 questions qualify, and all three sheets are full. Fifteenths are in the answers, and never in the questions.
 
-`advise` takes the options of `make`, and `--seed` has no effect. It prints no questions, and exits with 0 even if none qualifies. Its first line gives the length of the sheets that `make` would print, or 0 if it would print none, and then `--questions`. If the sheets are short, it weighs these changes, each one alone:
+`advise` takes the options of `make`, and `--seed` and `--key` have no effect. It prints no questions, and exits with 0 even if none qualifies. Its first line gives the length of the sheets that `make` would print, or 0 if it would print none, and then `--questions`. If the sheets are short, it weighs these changes, each one alone:
 
 1. Adding all of 2 to N to your working denominators, for N up to 100.
 2. Raising `--max-whole`.
@@ -77,6 +93,11 @@ Then 35 questions qualify. Every other mistake still counts, so 9 − 9/10 stays
         = 7/10          subtract
         Check the working for: ten_borrowed
 
+A short key tells you too, on an extra line:
+
+    1)  1 − 3/10 = 7/10
+                 Check the working for: ten_borrowed
+
 ## How far you can rely on it
 **Proved,** from the options once they've been read, as far as the questions and lines that are handed to the page layout:
 - Every line of a worked answer equals the question exactly, and the last is a number in lowest terms with no whole left in its fraction.
@@ -99,16 +120,16 @@ Then 35 questions qualify. Every other mistake still counts, so 9 − 9/10 stays
 The proofs are about runs that finish. They don't rule out a crash, as from running out of memory.
 
 **Checked on every run,** by Python, whose code is only tested:
-- The fractions module finds that each line of a key equals the question, and that no mistaken answer does, apart from those of the mistakes that you ignored. It's given the mistaken answers, and doesn't work them out.
-- Python reads the finished pages back, stacked fractions included. Each question has to be the one that the proofs cover, under the same number on the worksheet and on its key, and the key has to have exactly its lines and its mistakes to check for.
+- The fractions module finds that each line of the working equals the question, even if the key is short, and that no mistaken answer does, apart from those of the mistakes that you ignored. It's given the mistaken answers, and doesn't work them out.
+- Python reads the finished pages back, stacked fractions included. Each question has to be the one that the proofs cover, under the same number on the worksheet and on its key, and the key has to have exactly its mistakes to check for. A worked key has to have all its lines, and a short key just the last.
 
-It's proved that Python is sent every line, and every answer of each mistake that isn't ignored, and that `make` prints the pages that passed both checks, and nothing else.
+It's proved that Python is sent every line, and every answer of each mistake that isn't ignored, and that `make` prints the pages that passed both checks, for the key that you chose, and nothing else.
 
 **Only tested:**
-- Reading the options, and that a set number prints the same set again.
+- Reading the options, and that a set number prints the same set again, with the same worksheets, messages and exit code for either key.
 - The scoring of difficulty, which is a judgment, and that a sheet draws evenly on the scores and fairly on the questions.
 - The order of the steps before the answer, the hints beside them, and the spacing of the pages, including where the "Check the working for" line starts.
 - The wording of the messages, and their count of the questions that qualify.
-- The wording of advice, including that each option as it's written makes just the change that was weighed, and how long advice takes.
+- The wording of advice, including that each option as it's written makes just the change that was weighed, that `--key` doesn't change it, and how long advice takes.
 
-test/model.py compares what the program prints with a separate model in Python, for 221 lessons, of which 67 ignore mistakes and 44 have working denominators. slow/largest_ignoring.sh runs the widest search with all sixteen mistakes ignored, and slow/largest_advice.sh times advice on it. slow/advice.py compares the advice on 60 lessons with what `make` prints for every change. Run those three by hand in an empty folder, with the built program's full path in `PROGRAM`.
+test/model.py compares what the program prints with a separate model in Python, for 221 lessons, of which 67 ignore mistakes and 44 have working denominators. Each is printed with both keys. slow/largest_ignoring.sh runs the widest search with all sixteen mistakes ignored, and slow/largest_advice.sh times advice on it. slow/advice.py compares the advice on 60 lessons with what `make` prints for every change. Run those three by hand in an empty folder, with the built program's full path in `PROGRAM`.
