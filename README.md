@@ -99,34 +99,38 @@ A short key tells you too, on an extra line:
                  Check the working for: ten_borrowed
 
 ## How far you can rely on it
-**Proved,** from the options once they've been read, as far as the questions and lines that are handed to the page layout:
-- Every line of a worked answer equals the question exactly, and the last is a number in lowest terms with no whole left in its fraction.
-- Every question needs the emphasized skill, and none that you didn't choose. The skills are the ones that the question's own numbers call for. A sum or a difference is worked in the lowest common denominator, and a fraction is reduced only on a `simplify` step.
-- No question has a denominator outside `--denominators`, and no line of its working has one outside both lists, apart from 1. No question has a whole number above `--max-whole`.
-- No line multiplies a top above 12, even after a divisor is flipped.
-- No listed mistake that you haven't ignored gets a question right, whether it's made on the question or on a later line of its key. The methods are written out a second time, for the proof, in src/luck.stet, and the program finds just the answers that they give. Whether children make those mistakes in that way is a judgment.
+The proofs start once the options have been read. They stop at the questions, lines and advice that are handed on to be laid out and worded. They're about runs that finish, so they don't rule out a crash, as from running out of memory.
+
+**Proved** of the sheets:
+- Every line of a worked answer equals the question exactly. The last is a number in lowest terms, with no whole left in its fraction.
+- Every question needs the emphasized skill, and none that you didn't choose. `mixed` counts only for the question itself, so a class without it can still meet mixed numbers in the working and the answer.
+- A sum or a difference is worked in the lowest common denominator, and a fraction is reduced only on a `simplify` step.
+- No question has a denominator outside `--denominators`, or a whole number above `--max-whole`. Apart from 1, every denominator in its working is in `--denominators` or `--working-denominators`.
+- A line with a × sign multiplies no top above 12, even after a divisor is flipped. That limit doesn't cover bottoms, or renaming, as from 23/25 to 92/100.
+- No listed mistake that you haven't ignored gets a question right, whether it's made on the question or on a later line of its working.
 - The mistakes to check for under a question are just the ignored ones that get it right, on any line. Each comes once, in the order of `mistakes`.
 - Ignoring a mistake lets in only questions that it gets right, and never a skill or a denominator that you didn't choose. Every question that qualified before still does.
-- No question appears twice in a run, even as a sum or a product that's turned around.
+- No question appears twice in a run, even as a sum or a product that's turned around. Questions that are written differently, such as 1/2 + 1/4 and 2/4 + 1/4, aren't repeats.
 - Each question has the same difficulty score as the one in its place on the other sheets, and the scores never fall along a sheet.
-- You get the number of sheets that you asked for, with no more questions than you asked for. They're shorter, or there are none, only if no difficulty has another qualifying question for each sheet. That counts every question that the rules in NOTES.md allow.
-- Before sheets are printed, a message goes to standard error if they're short, and not otherwise. There's also one whenever `make` gives up. What the messages say is only tested.
+- You get the number of sheets that you asked for, with no more questions than you asked for. They're shorter, or there are none, only if the unused questions can't give every sheet one more of the same score. No question that the rules in NOTES.md allow is overlooked.
+- You get a message on standard error if the sheets are short or `make` gives up, and no warning if they're full.
 
-**Proved** of advice, from the options once they've been read, as far as the changes and lengths that are handed to its wording:
-- The first length is that of the sheets that `make` deals, and each other length is that of the sheets it deals with the listed change, whatever the set number. `make` still prints them only if Python's check passes.
-- Each listed change makes the sheets longer, and no line that's called for above is missing or repeated. A line for working denominators, `--max-whole` or `--sheets` has the smallest change that reaches the greatest length.
-- The longest comes first, and ties keep the order above.
+The rules about mistakes cover one mistake at a time, made in just the way that src/luck.stet spells out. Whether children make it in that way is a judgment. For example, `wholes_ignored` keeps a whole number that you multiply or divide by. So 1 1/2 ÷ 3 can be set, though dropping both wholes leaves its answer, 1/2.
 
-The proofs are about runs that finish. They don't rule out a crash, as from running out of memory.
+**Proved** of advice:
+- The first length is that of the sheets that `make` would print, and each other length is what it would print with the listed change, whatever the set number. Python's check still has to pass.
+- Each listed change makes the sheets longer, and no line that "Filling a short lesson" calls for is missing or repeated. A line for working denominators, `--max-whole` or `--sheets` has the smallest change that reaches the greatest length.
+- The longest comes first, and ties keep the order that's given there.
 
-**Checked on every run,** by Python, whose code is only tested:
+**Checked on every run of `make`,** by Python, whose code is only tested:
 - The fractions module finds that each line of the working equals the question, even if the key is short, and that no mistaken answer does, apart from those of the mistakes that you ignored. It's given the mistaken answers, and doesn't work them out.
 - Python reads the finished pages back, stacked fractions included. Each question has to be the one that the proofs cover, under the same number on the worksheet and on its key, and the key has to have exactly its mistakes to check for. A worked key has to have all its lines, and a short key just the last.
 
-It's proved that Python is sent every line, and every answer of each mistake that isn't ignored, and that `make` prints the pages that passed both checks, for the key that you chose, and nothing else.
+It's proved that `make` prints the pages that passed both checks, for the key that you chose, and nothing else. It's also proved that Python is sent every line, and every answer of each mistake that isn't ignored. Writing those out as text for Python is only tested.
 
 **Only tested:**
-- Reading the options, and that a set number prints the same set again, with the same worksheets, messages and exit code for either key.
+- Reading the options.
+- That a set number with the same options prints the same set again, and that either key gives the same worksheets, messages and exit code.
 - The scoring of difficulty, which is a judgment, and that a sheet draws evenly on the scores and fairly on the questions.
 - The order of the steps before the answer, the hints beside them, and the spacing of the pages, including where the "Check the working for" line starts.
 - The wording of the messages, and their count of the questions that qualify.
