@@ -6,7 +6,7 @@ I found no wrong line, answer or advice, and one minor bug in how a failure is r
 ### What I tried
 - 400 random lessons, with both keys, and with their lists shuffled and repeated. I checked each line's value, the skills in the hints, the denominators, repeats, the padding and that the keys agree. All 853 lines of their advice gave the length that they promised.
 - Odd and extreme values for the options, and 24 runs at once. An empty environment, an ASCII locale, a stray fractions.py in the folder, a link to the program, and a moved or missing main.foreign. Full, closed and cut-short output. Python paused for 40 s, and Python killed.
-- Sizes: the widest `make` and `advise` took 35 s each on a busy machine, and 20,000 sheets took 2 s. One sheet of 1.9 million questions took 194 s and 3 GB.
+- Sizes: with `--denominators 2-100`, 600 sheets of 100 questions took 35 s, as did the slowest advice that I tried. With 2-24, 20,000 sheets of one question took 2 s. One sheet of 1.9 million questions took 194 s and 3 GB.
 
 ### Bugs
 1. **Minor: if Python's process dies during its check, `make` panics.**
