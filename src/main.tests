@@ -296,6 +296,50 @@ test "a mistake that's lucky on several lines is named once" with scenarios {
   })
 }
 
+test "no question borrows from tenths, even if they're renamed" with scenarios {
+  with_tool(() => {
+    lesson = "make --skills subtract,borrow,mixed,unrelated --focus borrow --denominators 4,10 --working-denominators 20 --max-whole 1 --sheets 1 --seed 1 --key short"
+    worksheet = """
+      Fractions: set 1, worksheet 1
+
+      Name: ______________________________
+
+
+                 3                                       1
+      1)   1  −  ─  =                         2)   1  −  ─  =
+                 4                                       4
+
+
+             1     2                                 2     3
+      3)   1 ─  −  ─  =                       4)   1 ─  −  ─  =
+             4     4                                 4     4
+
+
+             1      9                                1      7
+      5)   1 ─  −  ──  =                      6)   1 ─  −  ──  =
+             4     10                                4     10
+
+
+      """
+    key = """
+      Fractions: set 1, worksheet 1, answer key
+
+      1)  1 − 3/4      = 1/4
+      2)  1 − 1/4      = 3/4
+      3)  1 1/4 − 2/4  = 3/4
+      4)  1 2/4 − 3/4  = 3/4
+      5)  1 1/4 − 9/10 = 7/20
+      6)  1 1/4 − 7/10 = 11/20
+
+      """
+    expect run_command(lesson) == CommandResult {
+      exit_code: 0,
+      stdout: "{worksheet}\x0c{key}",
+      stderr: "worksheets: each sheet has 6 questions, not 20. Only 6 questions qualify. {see_advice}\n",
+    }
+  })
+}
+
 test "an unknown mistake or an empty list is refused" with scenarios {
   with_tool(() => {
     for list in [" ten_borrowed,tenths", "=", "=,", ""] {
@@ -625,10 +669,10 @@ test "advice keeps what was already chosen, and breaks ties in order" with scena
       12 with --denominators 3,5,9
       12 with --denominators 3,5,11
       12 with --denominators 3,5,12
-      9 with --denominators 3,5,10
       9 with --ignore-mistakes wholes_ignored,wrong_operation
       8 with --working-denominators 2-15,30
       8 with --denominators 3-5
+      7 with --denominators 3,5,10
       """,
   )
 }

@@ -55,6 +55,14 @@ test "tops that can't be subtracted are tried both ways" {
   expect lucky_mistakes("3 2/3 − 1 3/4").has(:tops_unchanged)  // 3 2/12 − 1 3/12, with a borrow
 }
 
+test "ten may be borrowed before renaming, or after it" {
+  expect lucky_mistakes("4 1/10 − 2 13/20") == [:ten_borrowed]  // 3 11/10 − 2 13/20
+  expect lucky_mistakes("4 1/5 − 2 9/10") == [:ten_borrowed]    // 3 12/10 − 2 9/10
+
+  // 2 11/15 − 1 9/10 is 2 22/30 − 1 27/30, and then the tops are turned around.
+  expect lucky_mistakes("3 1/15 − 1 9/10") == [:ten_borrowed]
+}
+
 test "a mistake doesn't count where it's the right method" {
   expect lucky_mistakes(each("1/5 + 2/5", "7/10 − 4/10", "3/10 + 4/10", "5 − 2/3", "3 1/4 − 2"))
     == []
