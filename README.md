@@ -136,4 +136,4 @@ It's proved that `make` prints the pages that passed both checks, for the key th
 - The wording of the messages, and their count of the questions that qualify.
 - The wording of advice, including that each option as it's written makes just the change that was weighed, that `--key` doesn't change it, and how long advice takes.
 
-test/model.py compares what the program prints with a separate model in Python, for 221 lessons, of which 67 ignore mistakes and 44 have working denominators. Each is printed with both keys. slow/largest_ignoring.sh runs the widest search with all sixteen mistakes ignored, and slow/largest_advice.sh times advice on it. slow/advice.py compares the advice on 60 lessons with what `make` prints for every change. Run those three by hand in an empty folder, with the built program's full path in `PROGRAM`.
+test/model.py compares what the program prints with a separate model in Python, for 243 lessons, of which 78 ignore mistakes and 66 have working denominators. Each is printed with both keys. slow/largest_ignoring.sh runs the widest search with all sixteen mistakes ignored, and slow/largest_advice.sh times advice on it. slow/advice.py compares the advice on 60 lessons with what `make` prints for every change. Run those three by hand in an empty folder, with the built program's full path in `PROGRAM`.

@@ -220,10 +220,10 @@ pub proof fn no_fluke_goes_unnamed(lesson: Lesson, working: Working, named: [Mis
     named.has(mistake) == luck.gets_a_line_right(mistake, working)
   }
 
-  // Borrowing in tenths, as in 4 1/10 − 3/10, always comes with its reminder.
+  // Borrowing for tenths, as in 4 1/10 − 3/10 or 4 1/10 − 3/4, always comes with its reminder.
   spec (left, right) = (working.question.left, working.question.right)
-  spec is_in_tenths = left.bottom == 10 and right.bottom == 10
-  claim if working.question.operation == :subtract and is_in_tenths and left.top < right.top {
+  spec is_short_of_tenths = left.bottom == 10 and left.top * right.bottom < right.top * 10
+  claim if working.question.operation == :subtract and is_short_of_tenths {
     named.has(:ten_borrowed)
   }
 

@@ -98,8 +98,12 @@ pub spec fn sum_answers(mistake: Mistake, question: Calculation) -> [Value] {
     )
     :whole_not_reduced if borrows =>
       worked_out(Written { ..first, top: first.top + common }, operation, second, common)
-    :ten_borrowed if borrows =>
-      worked_out(Written { whole: left.whole - 1, top: first.top + 10 }, operation, second, common)
+    :ten_borrowed if borrows => {
+      renamed_first = Written { whole: left.whole - 1, top: first.top + 10 }
+      borrowed_first = Written { ..renamed_first, top: (left.top + 10) * (common / left.bottom) }
+      worked_out(renamed_first, operation, second, common)
+        + if unlike { worked_out(borrowed_first, operation, second, common) } else { [] }
+    }
     :ten_carried if operation == :add => by_carrying_ten(left.whole + right.whole, Value {
       top: first.top + second.top,
       bottom: common,
@@ -271,8 +275,9 @@ pub proof fn known_flukes_are_caught(question: Question) {
     gets_right(:borrowed_and_turned, question)
   }
 
-  // Borrowing or carrying in tenths, which is just like working in columns.
-  claim if operation == :subtract and is_in_tenths and left.top < right.top {
+  // Borrowing or carrying in tenths, which is just like working in columns. A child can borrow for
+  // tenths whatever is to be taken from them.
+  claim if operation == :subtract and left.bottom == 10 and gap < 0 {
     gets_right(:ten_borrowed, question)
   }
 
@@ -305,7 +310,27 @@ pub proof fn known_flukes_are_caught(question: Question) {
       prove equal(answers(:borrowed_and_turned, question)[0], of_calculation(question))
       prove gets_right(:borrowed_and_turned, question)
     }
+
+    if left.bottom == 10 and gap < 0 { ten_tenths_are_a_whole(question) }
   }
+}
+
+proof fn ten_tenths_are_a_whole(question: Question) {
+  spec (left, right) = (question.left, question.right)
+
+  require question.operation == :subtract, left.bottom == 10
+  require left.top * right.bottom < right.top * 10
+
+  claim gets_right(:ten_borrowed, question)
+
+  spec common = unsimplified(question).bottom
+  spec (first, second) = (left.top * (common / 10), right.top * (common / right.bottom))
+  spec answer = Value { top: (left.whole - right.whole) * common + first - second, bottom: common }
+  prove first * 10 == left.top * common and second * right.bottom == right.top * common
+  prove first < second
+  prove (left.top + 10) * (common / 10) == first + common
+  prove answers(:ten_borrowed, question).has(answer)
+  prove equal(answer, of_calculation(question))
 }
 
 // If the wholes cancel, as in 3 3/5 − 3 1/5 or 7 − 6 3/4, a child who ignores them isn't found out.

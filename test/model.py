@@ -136,11 +136,11 @@ def mistaken_answers(a, sign, b):
         yield "wholes_ignored", abs(operation(a.part, b.part))
     if sign == "−" and a.part < b.part:
         gap = b.part - a.part
-        ten = Fraction(10, bottom) - gap
+        tens = [Fraction(10, under) - gap for under in (a.bottom, bottom)]  # before renaming, and after
         yield "smaller_from_larger", wholes + gap
         yield "borrowed_and_turned", wholes - 1 + gap
         yield "whole_not_reduced", wholes + 1 - gap
-        yield from (("ten_borrowed", wholes - 1 + turned) for turned in (ten, abs(ten)))
+        yield from (("ten_borrowed", wholes - 1 + turned) for ten in tens for turned in (ten, abs(ten)))
 
 
 def calculations(a, sign, b):
@@ -317,8 +317,13 @@ def lessons():
         for focus in ["add", "subtract", "multiply", "divide"]:
             yield fair, SKILLS, focus, options, MISTAKES
 
-    # Working denominators are in no question. One list has gaps, and the other overlaps --denominators.
-    for denominators, working in [([3, 4, 10], [2, 7, 8, 12, 20, 21, 30, 100]), ([2, 5, 9, 13], range(2, 66))]:
+    # Working denominators are in no question. One list has gaps, and one overlaps --denominators.
+    # The last has bottoms of ten and above, where borrowing ten may give too little.
+    for denominators, working in [
+        ([3, 4, 10], [2, 7, 8, 12, 20, 21, 30, 100]),
+        ([2, 5, 9, 13], range(2, 66)),
+        ([10, 15, 20], range(2, 61)),
+    ]:
         fair = fair_questions(denominators, 2, working)
         options = f"--denominators {','.join(map(str, denominators))} --max-whole 2 --seed 1"
         options += f" --working-denominators {','.join(map(str, working))}"
