@@ -82,7 +82,14 @@ fn Mistake.sum_attempts(self, line: Calculation) -> List<Attempt> {
     :borrowed_and_turned if borrows => [mixed(wholes - 1, right_top - left_top, bottom)]
     :whole_not_reduced if borrows =>
       finished(operation, wholes, left_top + bottom, right_top, bottom)
-    :ten_borrowed if borrows => finished(operation, wholes - 1, left_top + 10, right_top, bottom)
+    :ten_borrowed if borrows => {
+      after_renaming = finished(operation, wholes - 1, left_top + 10, right_top, bottom)
+      if not unlike { return after_renaming }
+
+      // A ten that's borrowed first is renamed with the rest of the top.
+      top = (left.top + 10) * (bottom / left.bottom)
+      after_renaming + finished(operation, wholes - 1, top, right_top, bottom)
+    }
     :ten_carried if operation == :add => with_ten_carried(wholes, left_top + right_top, bottom)
     else => []
   }
