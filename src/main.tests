@@ -261,29 +261,23 @@ test "only a question that an ignored mistake gets right has a reminder" with sc
 
 test "a mistake that's lucky on several lines is named once" with scenarios {
   with_tool(() => {
-    lesson = "make --skills multiply,divide,improper,carry --focus divide --denominators 2 --max-whole 1 --sheets 1 --questions 2 --seed 4"
+    lesson = "make --skills multiply,divide,improper,carry --focus divide --denominators 2 --max-whole 1 --sheets 1 --questions 2 --seed 4 --ignore-mistakes wrong_operation"
     worksheet = """
       Fractions: set 4, worksheet 1
 
       Name: ______________________________
 
 
-           1                                             1
-      1)   ─  ÷  1  =                         2)   1  ÷  ─  =
-           2                                             2
+                 1
+      1)   1  ÷  ─  =
+                 2
 
 
       """
     key = """
       Fractions: set 4, worksheet 1, answer key
 
-      1)    1/2 ÷ 1
-          = 1/2 ÷ 1/1  write as fractions
-          = 1/2 × 1/1  flip the divisor
-          = 1/2        multiply
-          Check the working for: wrong_operation
-
-      2)    1 ÷ 1/2
+      1)    1 ÷ 1/2
           = 1/1 ÷ 1/2  write as fractions
           = 1/1 × 2/1  flip the divisor
           = 2/1        multiply
@@ -291,8 +285,11 @@ test "a mistake that's lucky on several lines is named once" with scenarios {
           Check the working for: wrong_operation
 
       """
-    expect run_command("{lesson} --ignore-mistakes wrong_operation")
-      == CommandResult { exit_code: 0, stdout: "{worksheet}\x0c{key}" }
+    expect run_command(lesson) == CommandResult {
+      exit_code: 0,
+      stdout: "{worksheet}\x0c{key}",
+      stderr: "worksheets: each sheet has 1 question, not 2. Only 1 question qualifies. {see_advice}\n",
+    }
   })
 }
 
@@ -337,6 +334,107 @@ test "no question borrows from tenths, even if they're renamed" with scenarios {
       stdout: "{worksheet}\x0c{key}",
       stderr: "worksheets: each sheet has 6 questions, not 20. Only 6 questions qualify. {see_advice}\n",
     }
+  })
+}
+
+test "no division is answered by copying its fraction" with scenarios {
+  with_tool(() => {
+    lesson = "make --skills multiply,divide,improper,mixed,simplify --focus divide --sheets 112 --questions 1"
+    expect run_command(lesson) == refusal(
+      1,
+      "nothing was printed. Only 111 questions qualify, and the 112 sheets have to match without sharing any. {see_advice}",
+    )
+  })
+}
+
+test "the key names wholes_ignored where the answer is the question's fraction" with scenarios {
+  with_tool(() => {
+    lesson = "make --skills multiply,divide,improper,mixed,simplify --focus mixed --denominators 2 --working-denominators 2-10 --max-whole 5 --sheets 1 --seed 5 --ignore-mistakes wholes_ignored --key short"
+    worksheet = """
+      Fractions: set 5, worksheet 1
+
+      Name: ______________________________
+
+
+              1     1                                 1
+       1)   1 ─  ×  ─  =                       2)   1 ─  ÷  2  =
+              2     2                                 2
+
+
+                    1                                 1
+       3)   2  ÷  2 ─  =                       4)   2 ─  ÷  3  =
+                    2                                 2
+
+
+              1                                             1
+       5)   1 ─  ÷  4  =                       6)   2  ÷  4 ─  =
+              2                                             2
+
+
+              1                                       1
+       7)   4 ─  ÷  5  =                       8)   1 ─  ÷  5  =
+              2                                       2
+
+
+              1                                             1
+       9)   3 ─  ÷  5  =                      10)   3  ÷  3 ─  =
+              2                                             2
+
+
+              1                                       1
+      11)   2 ─  ÷  4  =                      12)   3 ─  ÷  4  =
+              2                                       2
+
+
+                    1                                       1
+      13)   4  ÷  4 ─  =                      14)   2  ÷  3 ─  =
+                    2                                       2
+
+
+            1       1                                 1
+      15)   ─  ÷  1 ─  =                      16)   1 ─  ÷  3  =
+            2       2                                 2
+
+
+              1       1                             1       1
+      17)   1 ─  ÷  2 ─  =                    18)   ─  ÷  2 ─  =
+              2       2                             2       2
+
+
+                    1                                 1
+      19)   3  ÷  4 ─  =                      20)   2 ─  ÷  5  =
+                    2                                 2
+
+
+      """
+    key = """
+      Fractions: set 5, worksheet 1, answer key
+
+       1)  1 1/2 × 1/2   = 3/4
+       2)  1 1/2 ÷ 2     = 3/4
+       3)  2 ÷ 2 1/2     = 4/5
+       4)  2 1/2 ÷ 3     = 5/6
+       5)  1 1/2 ÷ 4     = 3/8
+       6)  2 ÷ 4 1/2     = 4/9
+       7)  4 1/2 ÷ 5     = 9/10
+       8)  1 1/2 ÷ 5     = 3/10
+       9)  3 1/2 ÷ 5     = 7/10
+      10)  3 ÷ 3 1/2     = 6/7
+      11)  2 1/2 ÷ 4     = 5/8
+      12)  3 1/2 ÷ 4     = 7/8
+      13)  4 ÷ 4 1/2     = 8/9
+      14)  2 ÷ 3 1/2     = 4/7
+      15)  1/2 ÷ 1 1/2   = 1/3
+      16)  1 1/2 ÷ 3     = 1/2
+                         Check the working for: wholes_ignored
+      17)  1 1/2 ÷ 2 1/2 = 3/5
+      18)  1/2 ÷ 2 1/2   = 1/5
+      19)  3 ÷ 4 1/2     = 2/3
+      20)  2 1/2 ÷ 5     = 1/2
+                         Check the working for: wholes_ignored
+
+      """
+    expect run_command(lesson) == CommandResult { exit_code: 0, stdout: "{worksheet}\x0c{key}" }
   })
 }
 

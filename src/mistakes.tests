@@ -44,7 +44,7 @@ test "sums and differences that a mistake gets right" {
 test "products and quotients that a mistake gets right" {
   expect lucky_mistakes("1/4 × 1/3") == [:wrong_operation]  // 1/3 − 1/4
   expect lucky_mistakes("3 × 1 1/2") == [:wrong_operation]  // 3 + 1 1/2
-  expect lucky_mistakes("2/3 ÷ 1") == [:wrong_operation]
+  expect lucky_mistakes("2/3 ÷ 1") == [:wholes_ignored, :wrong_operation]
   expect lucky_mistakes("2/3 ÷ 2/3") == [:first_flipped]
   expect lucky_mistakes("2 2/3 ÷ 1 1/3") == [:wholes_ignored, :whole_added_to_top]
   expect lucky_mistakes("4/5 ÷ 2/3") == [:ten_carried]
@@ -61,6 +61,17 @@ test "ten may be borrowed before renaming, or after it" {
 
   // 2 11/15 − 1 9/10 is 2 22/30 − 1 27/30, and then the tops are turned around.
   expect lucky_mistakes("3 1/15 − 1 9/10") == [:ten_borrowed]
+}
+
+test "a plain whole number may be ignored too, which leaves the other number's fraction" {
+  expect lucky_mistakes(each("1 1/2 ÷ 3", "2 2/3 ÷ 4", "1/2 × 1", "1 × 2/5")).has(:wholes_ignored)
+
+  // The fraction is copied, and not flipped.
+  expect not lucky_mistakes("1 ÷ 1/2").has(:wholes_ignored)
+}
+
+test "a plain whole number may still be kept, while the other number's whole is ignored" {
+  expect Mistake.wholes_ignored.gives(question("1 1/2 ÷ 3"), number("1/6"))
 }
 
 test "a mistake doesn't count where it's the right method" {
