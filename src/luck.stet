@@ -152,9 +152,10 @@ pub spec fn product_answers(mistake: Mistake, question: Calculation) -> [Value] 
   has_mixed = is_mixed(left) or is_mixed(right)
 
   match mistake {
-    :wholes_ignored if has_mixed => [
-      times_or_over(fraction_alone(left), operation, fraction_alone(right)),
-    ]
+    :wholes_ignored => {
+      whole_kept = times_or_over(fraction_alone(left), operation, fraction_alone(right))
+      (if has_mixed { [whole_kept] } else { [] }) + copied(left, right) + copied(right, left)
+    }
     :ten_carried => by_carrying_ten(0, of_calculation(question))
     :bottom_kept if left.bottom > 1 and left.bottom == right.bottom => {
       tops = times_or_over(whole(first.top), operation, whole(second.top))
@@ -203,6 +204,11 @@ spec fn is_mixed(number: Number) -> Bool { number.whole > 0 and number.top > 0 }
 // A whole number has no fraction, so it stays as it is.
 spec fn fraction_alone(number: Number) -> Value {
   if number.top > 0 { Value { top: number.top, bottom: number.bottom } } else { of_number(number) }
+}
+
+// A child who drops a plain whole number has just the other number's fraction left to write.
+spec fn copied(number: Number, dropped: Number) -> [Value] {
+  if number.top > 0 and dropped.top == 0 { [fraction_alone(number)] } else { [] }
 }
 
 spec fn whole(count: Int) -> Value { Value { top: count, bottom: 1 } }
@@ -291,6 +297,13 @@ pub proof fn known_flukes_are_caught(question: Question) {
   }
 
   claim if operation == :divide and left == right { gets_right(:first_flipped, question) }
+
+  // 1 1/2 ÷ 3 and 1 × 2/5, where the only fraction in the question is its answer.
+  claim if operation is :multiply | :divide and (left.top == 0 or right.top == 0) {
+    gets_right(:wholes_ignored, question) or every number in [left, right] {
+      not equal(Value { top: number.top, bottom: number.bottom }, of_calculation(question))
+    }
+  }
 
   if operation == :subtract {
     spec common = unsimplified(question).bottom

@@ -114,6 +114,8 @@ def mistaken_answers(a, sign, b):
         if a.is_mixed or b.is_mixed:
             yield "wholes_ignored", operation(a.part or x, b.part or y)
             yield "whole_added_to_top", operation(*(Fraction(n.whole + n.top, n.bottom) for n in (a, b)))
+        if not (a.top and b.top):
+            yield "wholes_ignored", a.part + b.part
         if a.bottom == b.bottom > 1:
             yield "bottom_kept", operation(Fraction(a.improper_top), b.improper_top) / a.bottom
         if sign == "×" and a.is_mixed and b.is_mixed:
