@@ -119,7 +119,7 @@ fn Mistake.product_attempts(self, line: Calculation) -> List<Attempt> {
   (first, second) = (improper(left), improper(right))
 
   match self {
-    :wholes_ignored if has_mixed => [scaled(without_whole(left), operation, without_whole(right))]
+    :wholes_ignored => with_wholes_ignored(line)
     :ten_carried => {
       product = scaled(first, operation, second)
       with_ten_carried(0, product.top, product.bottom)
@@ -132,6 +132,21 @@ fn Mistake.product_attempts(self, line: Calculation) -> List<Attempt> {
     :first_flipped if operation == :divide => [scaled(second, :divide, first)]
     else => []
   }
+}
+
+// One child keeps a plain whole number, and another drops it and copies the other's fraction.
+fn with_wholes_ignored(line: Calculation) -> List<Attempt> {
+  Calculation { left, operation, right } = line
+  var attempts = List<Attempt>()
+  if left.is_mixed() or right.is_mixed() {
+    attempts.push(scaled(without_whole(left), operation, without_whole(right)))
+  }
+
+  if left.has_fraction() != right.has_fraction() {
+    attempts.push(without_whole(if left.has_fraction() { left } else { right }))
+  }
+
+  attempts
 }
 
 // A child may subtract or divide the numbers in either order.
