@@ -438,6 +438,79 @@ test "the key names wholes_ignored where the answer is the question's fraction" 
   })
 }
 
+test "the key names ten_borrowed where it's right before renaming" with scenarios {
+  with_tool(() => {
+    lesson = "make --skills subtract,borrow,mixed,unrelated --focus borrow --denominators 4,10 --working-denominators 20 --max-whole 1 --sheets 1 --questions 6 --seed 2 --ignore-mistakes ten_borrowed"
+    worksheet = """
+      Fractions: set 2, worksheet 1
+
+      Name: ______________________________
+
+
+                 3                                        1
+      1)   1  −  ─  =                         2)   1  −  ──  =
+                 4                                       10
+
+
+             2     3                                  1      2
+      3)   1 ─  −  ─  =                       4)   1 ──  −  ──  =
+             4     4                                 10     10
+
+
+              1     3                                 3     3
+      5)   1 ──  −  ─  =                      6)   1 ──  −  ─  =
+             10     4                                10     4
+
+
+      """
+    key = """
+      Fractions: set 2, worksheet 1, answer key
+
+      1)    1 − 3/4
+          = 4/4 − 3/4       borrow one whole
+          = 1/4             subtract
+
+      2)    1 − 1/10
+          = 10/10 − 1/10    borrow one whole
+          = 9/10            subtract
+          Check the working for: ten_borrowed
+
+      3)    1 2/4 − 3/4
+          = 6/4 − 3/4       borrow one whole
+          = 3/4             subtract
+
+      4)    1 1/10 − 2/10
+          = 11/10 − 2/10    borrow one whole
+          = 9/10            subtract
+          Check the working for: ten_borrowed
+
+      5)    1 1/10 − 3/4
+          = 1 2/20 − 15/20  rename both fractions
+          = 22/20 − 15/20   borrow one whole
+          = 7/20            subtract
+          Check the working for: ten_borrowed
+
+      6)    1 3/10 − 3/4
+          = 1 6/20 − 15/20  rename both fractions
+          = 26/20 − 15/20   borrow one whole
+          = 11/20           subtract
+          Check the working for: ten_borrowed
+
+      """
+    expect run_command(lesson) == CommandResult { exit_code: 0, stdout: "{worksheet}\x0c{key}" }
+  })
+}
+
+test "ten that's borrowed from fifteenths is followed by turning the tops too" with scenarios {
+  with_tool(() => {
+    lesson = "make --skills subtract,borrow,mixed,unrelated,simplify --focus borrow --denominators 10,15 --working-denominators 2-30 --max-whole 3 --sheets 1000 --questions 1"
+    expect run_command(lesson) == refusal(
+      1,
+      "nothing was printed. Only 444 questions qualify, and the 1000 sheets have to match without sharing any. {see_advice}",
+    )
+  })
+}
+
 test "an unknown mistake or an empty list is refused" with scenarios {
   with_tool(() => {
     for list in [" ten_borrowed,tenths", "=", "=,", ""] {
@@ -553,9 +626,9 @@ test "each short key is padded by itself" with scenarios {
       Name: ______________________________
 
 
-             2     3                                 1     5
-      1)   3 ─  −  ─  =                       2)   5 ─  −  ─  =
-             4     4                                 2     8
+                   1                                 3       1
+      1)   9  −  7 ─  =                       2)   7 ─  −  3 ─  =
+                   4                                 8       2
 
 
       """
@@ -565,24 +638,24 @@ test "each short key is padded by itself" with scenarios {
       Name: ______________________________
 
 
-                   1                                 1       1
-      1)   8  −  5 ─  =                       2)   7 ─  −  4 ─  =
-                   4                                 8       2
+                   1                                 1       3
+      1)   8  −  5 ─  =                       2)   5 ─  −  3 ─  =
+                   4                                 8       4
 
 
       """
     first_key = """
       Fractions: set 12, worksheet 1, answer key
 
-      1)  3 2/4 − 3/4 = 2 3/4
-      2)  5 1/2 − 5/8 = 4 7/8
+      1)  9 − 7 1/4     = 1 3/4
+      2)  7 3/8 − 3 1/2 = 3 7/8
 
       """
     second_key = """
       Fractions: set 12, worksheet 2, answer key
 
       1)  8 − 5 1/4     = 2 3/4
-      2)  7 1/8 − 4 1/2 = 2 5/8
+      2)  5 1/8 − 3 3/4 = 1 3/8
 
       """
     expect run_command("{lesson} --key short") == CommandResult {
@@ -747,7 +820,7 @@ test "advice names the skills in their listed order" with scenarios {
       20 with --working-denominators 2-60
       20 with --skills add,mixed,unrelated
       7 with --sheets 1
-      3 with --skills add,subtract,unrelated
+      2 with --skills add,subtract,unrelated
       2 with --skills add,unrelated,carry
       """,
   )
@@ -771,6 +844,22 @@ test "advice keeps what was already chosen, and breaks ties in order" with scena
       8 with --working-denominators 2-15,30
       8 with --denominators 3-5
       7 with --denominators 3,5,10
+      """,
+  )
+}
+
+test "advice counts the differences that renaming by adding gets right" with scenarios {
+  expect_advice(
+    "--skills subtract,related --focus related",
+    """
+      Questions on each sheet: 6 of 20
+      20 with --sheets 1
+      20 with --skills subtract,mixed,related
+      12 with --skills add,subtract,related
+      11 with --skills subtract,related,simplify
+      9 with --ignore-mistakes bottoms_multiplied
+      9 with --ignore-mistakes renamed_by_adding
+      8 with --denominators 2-6,8-10,12
       """,
   )
 }

@@ -74,6 +74,12 @@ test "a plain whole number may still be kept, while the other number's whole is 
   expect Mistake.wholes_ignored.gives(question("1 1/2 ÷ 3"), number("1/6"))
 }
 
+test "a child may add to reach the product of the bottoms, or the lowest common denominator" {
+  expect lucky_mistakes("1/4 − 1/6") == [:renamed_by_adding]  // 21/24 − 19/24
+  expect lucky_mistakes("5/8 − 1/2") == [:renamed_by_adding]  // 13/16 − 15/16, turned around
+  expect Mistake.renamed_by_adding.gives(question("1/4 − 1/6"), number("2/12"))  // 9/12 − 7/12
+}
+
 test "a mistake doesn't count where it's the right method" {
   expect lucky_mistakes(each("1/5 + 2/5", "7/10 − 4/10", "3/10 + 4/10", "5 − 2/3", "3 1/4 − 2"))
     == []
