@@ -81,12 +81,8 @@ pub spec fn sum_answers(mistake: Mistake, question: Calculation) -> [Value] {
     :bottoms_multiplied if two_fractions => over(left.bottom * right.bottom, question)
     :tops_unchanged if unlike => over(common, question)
     :larger_bottom_kept if unlike => over(max(left.bottom, right.bottom), question)
-    :renamed_by_adding if unlike => worked_out(
-      Written { ..first, top: left.top + (common - left.bottom) },
-      operation,
-      Written { ..second, top: right.top + (common - right.bottom) },
-      common,
-    )
+    :renamed_by_adding if unlike => by_adding_to_reach(common, question)
+      + by_adding_to_reach(left.bottom * right.bottom, question)
     :wholes_ignored if left.whole > 0 or right.whole > 0 =>
       worked_out(Written { ..first, whole: 0 }, operation, Written { ..second, whole: 0 }, common)
     :smaller_from_larger if borrows => worked_out(turned_first, operation, turned_second, common)
@@ -122,6 +118,17 @@ spec fn over(bottom: Int, question: Calculation) -> [Value] {
     Written { whole: left.whole, top: left.top },
     operation,
     Written { whole: right.whole, top: right.top },
+    bottom,
+  )
+}
+
+// The question with the same added to each fraction's top and bottom, until it has this bottom.
+spec fn by_adding_to_reach(bottom: Int, question: Calculation) -> [Value] {
+  Calculation { left, operation, right } = question
+  worked_out(
+    Written { whole: left.whole, top: left.top + (bottom - left.bottom) },
+    operation,
+    Written { whole: right.whole, top: right.top + (bottom - right.bottom) },
     bottom,
   )
 }
@@ -279,6 +286,11 @@ pub proof fn known_flukes_are_caught(question: Question) {
   // 5 − 1/2 and 3 1/4 − 1 3/4, where turning the fractions around still leaves a half.
   claim if operation == :subtract and -2 * gap == left.bottom * right.bottom {
     gets_right(:borrowed_and_turned, question)
+  }
+
+  // 1/4 − 1/6 and 3 1/8 − 1/2, where the answer's top comes from the gap between the bottoms.
+  claim if operation == :subtract and left.top == 1 and right.top == 1 and gap != 0 {
+    gets_right(:renamed_by_adding, question)
   }
 
   // Borrowing or carrying in tenths, which is just like working in columns. A child can borrow for

@@ -124,16 +124,17 @@ def mistaken_answers(a, sign, b):
             yield "first_flipped", y / x
         return
 
-    parts = {}  # what the fractions come to, beside the wholes
+    parts = []  # what the fractions come to, beside the wholes
     if a.top and b.top:
         tops = operation(a.top, b.top)
         bottoms = {"bottoms_multiplied": a.bottom * b.bottom, "bottoms_combined": abs(operation(a.bottom, b.bottom))}
         if a.bottom != b.bottom:
             bottoms |= {"tops_unchanged": bottom, "larger_bottom_kept": max(a.bottom, b.bottom)}
-            renamed_tops = operation(a.top + bottom - a.bottom, b.top + bottom - b.bottom)
-            parts["renamed_by_adding"] = Fraction(renamed_tops, bottom)
-        parts |= {mistake: Fraction(tops, under) for mistake, under in bottoms.items() if under}
-    yield from ((mistake, wholes + turned) for mistake, part in parts.items() for turned in (part, abs(part)))
+            for under in (bottom, a.bottom * b.bottom):
+                renamed = (Fraction(n.top + under - n.bottom, under) for n in (a, b))
+                parts.append(("renamed_by_adding", operation(*renamed)))
+        parts += [(mistake, Fraction(tops, under)) for mistake, under in bottoms.items() if under]
+    yield from ((mistake, wholes + turned) for mistake, part in parts for turned in (part, abs(part)))
     if a.whole or b.whole:
         yield "wholes_ignored", abs(operation(a.part, b.part))
     if sign == "−" and a.part < b.part:
