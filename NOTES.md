@@ -28,6 +28,7 @@
 - A mistake is one slip, with the rest done right. If it leaves a top that's too large to take away, both borrowing and taking the smaller from the larger are tried.
 - Where a difference needs borrowing, `ten_borrowed` counts both before and after renaming. So it gets every such question right whose first fraction is in tenths.
 - In a product or a quotient with a plain whole number, `wholes_ignored` counts both keeping that number and dropping it, which leaves just the other number's fraction. So it gets 1 1/2 ÷ 3 and 1/2 ÷ 1 right.
+- `renamed_by_adding` counts with the lowest common denominator, and with the product of the bottoms. So it gets every difference of two unlike unit fractions right, such as 1/4 − 1/6.
 - `--ignore-mistakes` takes any of the names that `mistakes` lists, in any order, and a name that's given twice counts once. An unknown name or an empty list is a wrong option.
 - A question that's let in by ignoring a mistake, or by a working denominator, is scored, drawn and counted like any other.
 - The key's "Check the working for:" line comes under the finished answer and starts under the equals signs, on either key. It moves neither the hints nor the equals signs. It names each mistake once, in the order of `mistakes`, and stays one line however long it is.

@@ -115,7 +115,7 @@ The proofs start once the options have been read. They stop at the questions, li
 - You get the number of sheets that you asked for, with no more questions than you asked for. They're shorter, or there are none, only if the unused questions can't give every sheet one more of the same score. No question that the rules in NOTES.md allow is overlooked.
 - You get a message on standard error if the sheets are short or `make` gives up, and no warning if they're full.
 
-The rules about mistakes cover one mistake at a time, made in just the way that src/luck.stet spells out. Whether children make it in that way is a judgment.
+The rules about mistakes cover one mistake at a time, made in just the way that src/luck.stet spells out. Whether children make it in that way is a judgment. Mistakes are tried in the key's order of working, and a child who renames is taken to use the lowest common denominator, with two additions: `ten_borrowed` is also tried before renaming, and `renamed_by_adding` also with the product of the bottoms. No other order of working or common denominator is tried, so a mistake that's made in one may still get a question right.
 
 **Proved** of advice:
 - The first length is that of the sheets that `make` would print, and each other length is what it would print with the listed change, whatever the set number. Python's check still has to pass.

@@ -69,13 +69,8 @@ fn Mistake.sum_attempts(self, line: Calculation) -> List<Attempt> {
     :tops_unchanged if unlike => finished(operation, wholes, left.top, right.top, bottom)
     :larger_bottom_kept if unlike =>
       finished(operation, wholes, left.top, right.top, max(left.bottom, right.bottom))
-    :renamed_by_adding if unlike => finished(
-      operation,
-      wholes,
-      left.top + bottom - left.bottom,
-      right.top + bottom - right.bottom,
-      bottom,
-    )
+    :renamed_by_adding if unlike =>
+      added_up_to(bottom, line, wholes) + added_up_to(left.bottom * right.bottom, line, wholes)
     :wholes_ignored if left.has_whole() or right.has_whole() =>
       finished(operation, 0, left_top, right_top, bottom)
     :smaller_from_larger if borrows => [mixed(wholes, right_top - left_top, bottom)]
@@ -93,6 +88,13 @@ fn Mistake.sum_attempts(self, line: Calculation) -> List<Attempt> {
     :ten_carried if operation == :add => with_ten_carried(wholes, left_top + right_top, bottom)
     else => []
   }
+}
+
+// Adds to each top whatever takes its bottom up to this one.
+fn added_up_to(bottom: Bottom, line: Calculation, wholes: Int) -> List<Attempt> {
+  Calculation { left, operation, right } = line
+  (first, second) = (left.top + bottom - left.bottom, right.top + bottom - right.bottom)
+  finished(operation, wholes, first, second, bottom)
 }
 
 // Adds or subtracts the tops. If the second is too large to take away, one child borrows and
