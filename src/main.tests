@@ -794,6 +794,25 @@ test "the key changes neither the worksheets, the messages nor the exit code" wi
   })
 }
 
+const set_6: [u8] = embed "golden/set_6.txt"
+const set_8: [u8] = embed "golden/set_8.txt"
+
+test "a worksheet goes on to a new page after twenty questions, and its key runs on"
+    with scenarios {
+  with_tool(() => {
+    lesson = "make --skills subtract,related --focus related --sheets 1 --questions 30 --seed 6 --ignore-mistakes renamed_by_adding --key short"
+    expect run_command(lesson) == CommandResult { exit_code: 0, stdout: set_6.utf8_lossy() }
+  })
+}
+
+test "every page of every worksheet comes before the keys" with scenarios {
+  with_tool(() => {
+    lesson =
+      "make --skills subtract,borrow --focus borrow --sheets 2 --questions 41 --seed 8 --key short"
+    expect run_command(lesson) == CommandResult { exit_code: 0, stdout: set_8.utf8_lossy() }
+  })
+}
+
 fn expect_advice(options: Str, lines: Str) {
   with_tool(() => {
     expect run_command("advise {options}") == CommandResult { exit_code: 0, stdout: "{lines}\n" }
