@@ -41,7 +41,8 @@ pub fn Checked.of(pack: Pack, seed: Int, style: KeyStyle) -> Checked {
 }
 
 // Each question is in the same place on its worksheet and its key, which has all of its lines,
-// or just the last if it's short, and names the ignored mistakes that get it right.
+// or just the last if it's short, and names the ignored mistakes that get it right. No page of a
+// worksheet has more than twenty.
 spec fn shows(
   reading: Reading,
   sheets: [List<Working>],
@@ -50,6 +51,7 @@ spec fn shows(
 ) -> Bool {
   reading.worksheets.size == sheets.size
     and reading.keys.size == sheets.size
+    and (every length in reading.page_lengths { length <= 20 })
     and every number, sheet in sheets {
       (worksheet, key) = (reading.worksheets[number], reading.keys[number])
       worksheet.size == sheet.size and key.size == sheet.size and every at, working in sheet {

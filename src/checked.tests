@@ -107,7 +107,36 @@ test "Python reads what the pages say" {
         },
       ],
     ],
+    page_lengths: [2],
   }
+}
+
+fn further_page() -> Text { worksheet_page().replace("2)", "4)").replace("1)", "3)") }
+
+test "Python reads a worksheet that goes on to a further page" {
+  reading = Checker.read_back("{worksheet_page()}\x0c{further_page()}")
+  expect reading.worksheets.map(sheet => sheet.size) == [4] and reading.page_lengths == [2, 2]
+}
+
+test "Python refuses a further page that's misnumbered, or doesn't begin as the first does" {
+  (right, wrong) = each(
+    ("3)", "1)"),
+    ("worksheet 1", "worksheet 2"),
+    ("Fractions: set 7, worksheet 1\n\n", ""),
+    ("Name: ____\n\n", ""),
+  )
+
+  expect Checker.read_back(
+    "{worksheet_page()}\x0c{further_page().replace(right, wrong)}"
+  ) fails glue.LibraryError { .. }
+}
+
+test "Python refuses a question that's split between pages" {
+  heading = "Fractions: set 7, worksheet 1\n\nName: ____\n\n\n"
+  line = each("1)   5", "           3")
+  expect Checker.read_back(
+    worksheet_page().replace(line, "\x0c{heading}{line}")
+  ) fails glue.LibraryError { .. }
 }
 
 test "Python refuses pages that are misnumbered or out of line" {
@@ -183,6 +212,7 @@ type Misprint =
   | lost_line
   | skipped_ahead
   | extra_page
+  | crowded_page
 
 test "pages that read differently from the pack are refused" {
   var reading = Checker.read_back(pages.render(small_pack(), 1, :worked))
@@ -193,6 +223,7 @@ test "pages that read differently from the pack are refused" {
     :lost_line => reading.keys[1][2].lines.truncate(1)
     :skipped_ahead => reading.keys[0][0].lines[0] = reading.keys[0][0].lines[1]
     :extra_page => reading.worksheets.push([])
+    :crowded_page => reading.page_lengths[1] = 21
   }
 
   Checker.read_back.answer_next(reading)

@@ -38,17 +38,23 @@ def find_faults(entries):
 
 
 def read_back(pages):
-    worksheets, keys = [], []
+    worksheets, keys, page_lengths = [], [], []
     for page in pages.split("\f"):
         number, is_key, body = parts(r"(?s)Fractions: set -?\d+, worksheet (\d+)(, answer key)?\n\n(.*)", page)
         if is_key:
             add_numbered(keys, number, read_key(body))
         else:
-            add_numbered(worksheets, number, read_worksheet(body))
-    return Reading(worksheets, keys)
+            if int(number) != len(worksheets):
+                add_numbered(worksheets, number, [])
+            questions = read_worksheet_page(body)
+            for label, question in questions:
+                add_numbered(worksheets[-1], label, question)
+            page_lengths.append(len(questions))
+    return Reading(worksheets, keys, page_lengths)
 
 
-def read_worksheet(body):
+def read_worksheet_page(body):
+    """Returns each question with its number."""
     name, *rows = re.split(r"\n\n+", body.rstrip("\n"))
     parts(r"Name: _+", name)
     questions = []
@@ -57,7 +63,7 @@ def read_worksheet(body):
         parts(r" *", rest)
         for cell in cells:
             number, question = parts(r"(\d+)\) (.*)", " ".join(cell.split()))
-            add_numbered(questions, number, read_calculation(question))
+            questions.append((number, read_calculation(question)))
     return questions
 
 

@@ -8,7 +8,11 @@ import ./numbers { Calculation, Line }
 pub data Entry { question: Text, lines: List<Text>, mistaken: List<Text> }
 
 // What the pages say, in the order of their numbers.
-pub data Reading { worksheets: List<List<Calculation>>, keys: List<List<Solution>> }
+pub data Reading {
+  worksheets: List<List<Calculation>>,
+  keys: List<List<Solution>>,
+  page_lengths: List<Int>,  // the number of questions on each page of the worksheets
+}
 
 // A short key has just one line for each question, which is its answer.
 pub data Solution { question: Calculation, lines: List<Line>, to_check_for: List<Mistake> }
@@ -18,6 +22,7 @@ pub port Checker {
   find_faults(entries: [Entry]) readonly -> List<Text> fails glue.LibraryError
 
   // Reads the pages as a child or a teacher would, with no knowledge of what they should say. It
-  // fails if they're misnumbered, or if a top or a bottom is out of line with its bar.
+  // fails if they're misnumbered, or if a top or a bottom is out of line with its bar, or on
+  // another page.
   read_back(pages: Str) readonly -> Reading fails glue.LibraryError
 }

@@ -111,6 +111,17 @@ test "each worksheet and each key starts a page" {
   ]
 }
 
+test "a worksheet of any length fills pages of twenty, which all fit and begin alike" {
+  length = each(1, 19, 20, 21, 22, 39, 40, 41, 100, 101)
+  pack = Pack.make(lesson_of([:subtract, :borrow, :mixed], :borrow), 1, length, 7)
+  pages = render(pack, 7, each(KeyStyle.all)).split_text(page_break).list()
+  expect pages.size == length.ceil_div(20) + 1
+  for at, page in pages[..pages.size - 1] {
+    expect page.count("=") == min(length - 20 * at, 20)
+    expect page.lines().size <= 60 and page.lines()[..5] == pages[0].lines()[..5]
+  }
+}
+
 test "twenty of the widest questions fit on a page of 80 columns and 60 lines" {
   sheet = sheet_of(List.filled(20, "9 97/100 − 8 99/100"[..]))
   lines = questions(sheet).lines().map(line => line.char_count())

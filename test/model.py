@@ -201,7 +201,16 @@ def fair_questions(denominators, max_whole, working_denominators=()):
     return fair
 
 
-def read_worksheet(page):
+def read_worksheet(pages):
+    """Checks that the pages begin alike and are filled with twenty questions each, and returns those."""
+    assert len({tuple(page.split("\n")[:5]) for page in pages}) == 1, pages[0]
+    questions = [*map(read_page, pages)]
+    *full, last = map(len, questions)
+    assert set(full) <= {20} and 1 <= last <= 20, pages[0]
+    return [*itertools.chain(*questions)]
+
+
+def read_page(page):
     lines, questions = page.split("\n"), []
     for at, line in enumerate(lines):
         for cell in re.finditer(r"\d+\) +(.*?) +=", line):
@@ -264,12 +273,12 @@ def printed_sheets(options, ignored, with_short_key=False):
     if run.returncode == 1 and run.stdout == "" and "nothing was printed" in run.stderr:
         return [], run.stderr
     assert run.returncode == 0, (options, run.stderr)
-    pages = run.stdout.split("\f")
-    sheets = [[*map(unordered, read_worksheet(page))] for page in pages[: len(pages) // 2]]
-    keys = [read_key(page, ignored) for page in pages[len(sheets) :]]
-    assert [*map(read_worksheet, pages[: len(sheets)])] == keys, options
-    assert not any("Check" in page for page in pages[: len(sheets)]), options
-    return sheets, run.stderr
+    titled = [[*pages] for _, pages in itertools.groupby(run.stdout.split("\f"), lambda page: page.split("\n")[0])]
+    worksheets = titled[: len(titled) // 2]
+    keys = [read_key(page, ignored) for (page,) in titled[len(worksheets) :]]
+    assert [*map(read_worksheet, worksheets)] == keys, options
+    assert not any("Check" in page for pages in worksheets for page in pages), options
+    return [[*map(unordered, key)] for key in keys], run.stderr
 
 
 def check_lesson(fair, skills, focus, options, ignored=()):
