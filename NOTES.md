@@ -14,6 +14,7 @@
 8. Advice is true and complete. `make` with a listed change prints sheets of exactly that length, whatever the set number, and no line that README.md calls for is missing.
 9. A set number prints the same worksheets with either key.
 10. Each answer on a short key is the one that the worked key ends with, under the same number.
+11. No worksheet page has more than twenty questions, and every question is whole on one page.
 
 ## Other rules
 - A question has two numbers above zero, at least one fraction, and an answer above zero. Its fractions are proper.
@@ -36,7 +37,7 @@
 - A sum or a product that's turned around is a repeat. Questions that only have the same value or answer aren't.
 - Difficulty is a score for each skill that's needed, plus one for the size of the denominator or the product. A sheet draws as evenly as it can on all the scores.
 - An option that's given twice takes its last value, so lists need commas.
-- Each worksheet and each key starts a page. A long one runs on, and the printer decides where it breaks.
+- Each worksheet and each key starts a page. A worksheet's question numbers run on over its pages, all aligned to the widest. A long key runs on, and the printer decides where it breaks.
 - A place on the sheets is filled only if every sheet can have a different question of that score. So a few qualifying questions may go unused, even when the sheets are short.
 - `--working-denominators` has the form, the limits and the refusals of `--denominators`, and the lists may overlap.
 - When `make` is short or empty, its message says how many questions qualify and why the sheets are short, and then points to `advise`.

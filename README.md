@@ -9,7 +9,7 @@ Build it with `stet build`, which needs Python 3.11 or later and a C compiler. T
     tmp/main make --skills subtract,borrow,mixed,simplify --focus borrow --denominators 2-6,8 --sheets 2 --questions 10
     tmp/main advise --skills multiply --focus multiply    # what would fill short sheets
 
-The first `make` gives three sheets of twenty questions such as 5 − 2/3. Adding `mixed` brings in ones such as 4 1/5 − 1 3/5. The output is UTF-8 text for a fixed-width font, with a form feed between pages: all the worksheets, and then their keys. A worked key reads like this:
+The first `make` gives three sheets of twenty questions such as 5 − 2/3. Adding `mixed` brings in ones such as 4 1/5 − 1 3/5. The output is UTF-8 text for a fixed-width font, with a form feed between pages: all the worksheets, and then their keys. After every twenty questions, a worksheet goes on to a new page, with the same title and name line. A worked key reads like this:
 
     1)    9 − 2/3
         = 8 3/3 − 2/3     borrow one whole
@@ -125,14 +125,15 @@ The rules about mistakes cover one mistake at a time, made in just the way that 
 **Checked on every run of `make`,** by Python, whose code is only tested:
 - The fractions module finds that each line of the working equals the question, even if the key is short, and that no mistaken answer does, apart from those of the mistakes that you ignored. It's given the mistaken answers, and doesn't work them out.
 - Python reads the finished pages back, stacked fractions included. Each question has to be the one that the proofs cover, under the same number on the worksheet and on its key, and the key has to have exactly its mistakes to check for. A worked key has to have all its lines, and a short key just the last.
+- No page of a worksheet has more than twenty questions, and each question is whole on one page.
 
-It's proved that `make` prints the pages that passed both checks, for the key that you chose, and nothing else. It's also proved that Python is sent every line, and every answer of each mistake that isn't ignored. Writing those out as text for Python is only tested.
+It's proved that `make` prints the pages that passed these checks, for the key that you chose, and nothing else. It's also proved that Python is sent every line, and every answer of each mistake that isn't ignored. Writing those out as text for Python is only tested.
 
 **Only tested:**
 - Reading the options.
 - That a set number with the same options prints the same set again, and that either key gives the same worksheets, messages and exit code.
 - The scoring of difficulty, which is a judgment, and that a sheet draws evenly on the scores and fairly on the questions.
-- The order of the steps before the answer, the hints beside them, and the spacing of the pages, including where the "Check the working for" line starts.
+- The order of the steps before the answer, the hints beside them, and the spacing of the pages, including that a worksheet's pages are full and begin alike, and where the "Check the working for" line starts.
 - The wording of the messages, and their count of the questions that qualify.
 - The wording of advice, including that each option as it's written makes just the change that was weighed, that `--key` doesn't change it, and how long advice takes.
 

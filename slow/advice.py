@@ -18,7 +18,7 @@ def printed_length(options):
     """Counts the questions on the first worksheet, with whatever set number comes up."""
     made = run("make", *options.split())
     assert made.returncode in (0, 1), (options, made.stderr)
-    return made.stdout.split("\f")[0].count("=")
+    return sum(page.count("=") for page in made.stdout.split("\f") if ", worksheet 1\n" in page)
 
 
 def names(chosen, listed):

@@ -103,6 +103,7 @@ fn is_faithful(
       == sheets.map(sheet => sheet.map(working => Calculation { ..working.question }))
     and reading.keys
       == sheets.map(sheet => sheet.map(working => solution_of(working, ignored, style)))
+    and reading.page_lengths.all(length => length <= pages.per_page)
 }
 
 fn solution_of(working: Working, ignored: Set<Mistake>, style: KeyStyle) -> Solution {

@@ -7,6 +7,7 @@ import ./skills { Skill }
 import ./working { Working }
 
 const page_break = "\x0c"
+pub const per_page = 20
 const per_row = 2
 const column_width = 40
 
@@ -17,7 +18,10 @@ pub fn render(pack: Pack, seed: Int, style: KeyStyle) -> Text {
   var worksheets = List<Text>(), keys = List<Text>()
   for at, sheet in pack.sheets {
     title = "Fractions: set {seed}, worksheet {at + 1}"
-    worksheets.push("{title}\n\nName: {"_".repeat(30)}\n\n{questions(sheet)}")
+    for start in 0..sheet.size by per_page {
+      worksheets.push("{title}\n\nName: {"_".repeat(30)}\n\n{questions(sheet, start)}")
+    }
+
     answers = match style {
       :worked => worked_answers(sheet, pack.lesson.ignored)
       :short => short_answers(sheet, pack.lesson.ignored)
@@ -29,10 +33,10 @@ pub fn render(pack: Pack, seed: Int, style: KeyStyle) -> Text {
   (worksheets + keys).join(page_break)
 }
 
-// Twenty questions fit on a page of 80 columns and 60 lines, with room to answer.
-fn questions(sheet: [Working]) -> Text {
+// One page's questions, from `start` on. They fit in 80 columns and 60 lines, with room to answer.
+fn questions(sheet: [Working], start: Size) -> Text {
   var text = ""
-  for first in 0..sheet.size by per_row {
+  for first in start..min(start + per_page, sheet.size) by per_row {
     var row = Stacked {}
     for at in first..min(first + per_row, sheet.size) {
       row.pad_to((at - first) * column_width)

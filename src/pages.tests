@@ -3,7 +3,7 @@ import ./examples { lesson_of, question }
 fn sheet_of(texts: [Str]) -> List<Working> { texts.map(text => Working.of(question(text))) }
 
 test "a worksheet stacks its fractions, two questions to a row" {
-  expect questions(sheet_of(["5 − 2/3", "2 1/12 + 11/12", "1/2 ÷ 3"])).lines() == [
+  expect questions(sheet_of(["5 − 2/3", "2 1/12 + 11/12", "1/2 ÷ 3"]), 0).lines() == [
     "",
     "           2                                    1     11",
     "1)   5  −  ─  =                         2)   2 ──  +  ──  =",
@@ -124,6 +124,6 @@ test "a worksheet of any length fills pages of twenty, which all fit and begin a
 
 test "twenty of the widest questions fit on a page of 80 columns and 60 lines" {
   sheet = sheet_of(List.filled(20, "9 97/100 − 8 99/100"[..]))
-  lines = questions(sheet).lines().map(line => line.char_count())
+  lines = questions(sheet, 0).lines().map(line => line.char_count())
   expect lines.size + 3 <= 60 and lines.all(width => width <= 80)
 }
