@@ -1,6 +1,7 @@
 // These tests run the real main on a simulated machine.
+import sim
 import server/scenarios { CommandResult, run_command }
-import ./checker { Checker }
+import ./checker { Checker, Entry, Reading }
 
 fn with_tool(scene: fn()) { scenarios.run(main, autostart: false, scene) }
 
@@ -80,6 +81,38 @@ test "nothing is printed if Python can't read the pages" with scenarios {
       "nothing was printed, since Python's check failed: number 3 is where 2 should be",
     )
   })
+}
+
+// A call panics if Python dies in it. There's no `forward`, so a new call has to be added here.
+type DyingPython { fatal: PythonCall }
+type PythonCall = find_faults | read_back
+
+DyingPython is Checker {
+  fn find_faults(self, entries: [Entry]) -> List<Text> {
+    if @fatal == :find_faults { panic("Python died") }
+    Checker.find_faults(entries)
+  }
+
+  fn read_back(self, text: Str) -> Reading {
+    if @fatal == :read_back { panic("Python died") }
+    Checker.read_back(text)
+  }
+}
+
+fn python_died() -> CommandResult {
+  refusal(
+    3,
+    "nothing was printed, since Python's check failed: it was stopped before it had finished",
+  )
+}
+
+test "nothing is printed if Python dies, in any call" with scenarios {
+  sim.allow_panics(1)
+  with Checker = DyingPython { fatal: each(PythonCall.all) } {
+    scenarios.run(main, autostart: false, () => {
+      expect run_command("{borrowing} --key {each("worked", "short")}") == python_died()
+    })
+  }
 }
 
 test "output that's lost is reported" with scenarios {

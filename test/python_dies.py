@@ -47,3 +47,6 @@ if not Path("/proc/thread-self/children").exists():
 
 check_death("python", busy="python")
 check_death("helper", busy="python")
+
+# A wider search, so that Python is still waiting for its first question.
+check_death("python", busy="main", options="--denominators 2-30")
