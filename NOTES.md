@@ -10,7 +10,7 @@
 4. Under each question, the key, worked or short, names every ignored mistake that gets it right, on any line, and no other. The children's worksheets show no sign of it.
 5. No question appears twice, on one worksheet or on two of a run. If too few qualify, the sheets are shorter, and I'm told.
 6. The worksheets match in difficulty, score for score, even if that shortens them, and each runs from easy to hard.
-7. Nothing is printed unless Python's fractions module agrees with the values, on every line and for every mistake that I haven't ignored, and the pages read back as the questions, lines and named mistakes that were worked. A short key shows only the last line, but the values of all of them are still checked.
+7. Nothing is printed unless Python's fractions module agrees with the values, on every line and for every mistake that I haven't ignored, and the pages read back as the questions, lines and named mistakes that were worked. A short key shows only the last line, but the values of all of them are still checked. If Python dies before its checks are done, even during the search, nothing is printed, I'm told that its check failed, and the exit code is 3.
 8. Advice is true and complete. `make` with a listed change prints sheets of exactly that length, whatever the set number, and no line that README.md calls for is missing.
 9. A set number prints the same worksheets with either key.
 10. Each answer on a short key is the one that the worked key ends with, under the same number.

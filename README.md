@@ -30,6 +30,8 @@ The first `make` gives three sheets of twenty questions such as 5 − 2/3. Addin
 
 If too few questions qualify, the sheets are shorter, and a message on standard error says why and points to `advise`. The exit code is 1 if they would be empty, 2 for a wrong option or a missing main.foreign, and 3 if Python's check fails or the output can't be written.
 
+Python's check also fails if Python dies before it's done. If that's in the middle of a check, Stet's runtime logs a stack trace above the message. Two such deaths are reported by the runtime alone, with its own exit code and no pages: 2 if Python dies as the program starts, and 101 if the helper process that starts Python is killed while no check is under way.
+
 Every candidate is tried. That takes about a tenth of a second with the default denominators, and up to about half a minute with every skill and `--denominators 2-100`.
 
 ## A short key for marking
@@ -131,6 +133,7 @@ It's proved that `make` prints the pages that passed these checks, for the key t
 
 **Only tested:**
 - Reading the options.
+- That Python's death gives exit code 3 and its message. test/python_dies.py kills the real process, during the search and during the check.
 - That a set number with the same options prints the same set again, and that either key gives the same worksheets, messages and exit code.
 - The scoring of difficulty, which is a judgment, and that a sheet draws evenly on the scores and fairly on the questions.
 - The order of the steps before the answer, the hints beside them, and the spacing of the pages, including that a worksheet's pages are full and begin alike, and where the "Check the working for" line starts.

@@ -5,13 +5,14 @@ import ./mistakes { Attempt, Mistake }
 import ./numbers { Calculation, Line, Number }
 import ./pack { Pack }
 import ./pages { KeyStyle }
+import ./python { Python }
 import ./working { Working }
 
 pub check Checked { pub text: Text }
 
 pub data Disagreement { fault: Text }
 
-pub fn Checked.of(pack: Pack, seed: Int, style: KeyStyle) -> Checked {
+pub fn Checked.of(pack: Pack, seed: Int, style: KeyStyle, python: Python) -> Checked {
   claim if succeeds {
     any Checker.find_faults(entries) returned faults {
       faults.is_empty() and every sheet in pack.sheets {
@@ -27,13 +28,14 @@ pub fn Checked.of(pack: Pack, seed: Int, style: KeyStyle) -> Checked {
   }
 
   ignored = pack.lesson.ignored
-  faults = Checker.find_faults(
-    pack.sheets.flat_map(sheet => sheet.map(working => entry_for(working, ignored)))
-  )
+
+  // Both are made first, so that Python doesn't wait between its checks.
+  text = pages.render(pack, seed, style)
+  entries = pack.sheets.flat_map(sheet => sheet.map(working => entry_for(working, ignored)))
+  faults = python.ask(() => Checker.find_faults(entries))
   if faults.first() is some(fault) { fail Disagreement { fault } }
 
-  text = pages.render(pack, seed, style)
-  if not is_faithful(Checker.read_back(text), pack.sheets, ignored, style) {
+  if not is_faithful(python.ask(() => Checker.read_back(text)), pack.sheets, ignored, style) {
     fail Disagreement { fault: "the pages don't show the questions and answers that were worked" }
   }
 

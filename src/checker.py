@@ -1,5 +1,6 @@
 """The Python side of checker.stet."""
 import operator
+import os
 import re
 from fractions import Fraction
 from functools import cache
@@ -8,6 +9,11 @@ from stet import Calculation, Line, Mistake, Number, Operation, Reading, Solutio
 
 OPERATIONS = {"+": operator.add, "−": operator.sub, "×": operator.mul, "÷": operator.truediv}
 SIGNS = {"+": Operation.add, "−": Operation.subtract, "×": Operation.multiply, "÷": Operation.divide}
+
+
+@cache
+def identity():
+    return os.urandom(16).hex()
 
 
 @cache

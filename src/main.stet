@@ -14,6 +14,7 @@ import ./mistakes { Mistake }
 import ./options { Command, Make }
 import ./pack { Pack }
 import ./pages
+import ./python { Python }
 import ./skills { Skill }
 import ./wording
 
@@ -32,15 +33,15 @@ fn main() -> u8 {
 
 fn make(options: Make) -> u8 {
   claim before io.write_stdout(bytes) {
-    any Checked.of(_, _, _) returned checked { bytes == checked.text.bytes }
+    any Checked.of(_, _, _, _) returned checked { bytes == checked.text.bytes }
   }
 
   claim never uses Stdout except [io.write_stdout]
   claim io.write_stdout.calls.size <= 1
-  claim before Checked.of(pack, _, _) { is_as_asked(pack, options) }
+  claim before Checked.of(pack, _, _, _) { is_as_asked(pack, options) }
 
   // The key that she chose goes only to the layout, and has no say in which questions are dealt.
-  claim before Checked.of(pack, seed, style) {
+  claim before Checked.of(pack, seed, style, _) {
     style == options.key
       and (if options.seed is some(given) { seed == given })
       and any Pack.make(_, _, _, dealt_by) returned dealt {
@@ -49,7 +50,7 @@ fn make(options: Make) -> u8 {
   }
 
   // The sheets have the length that advice promises.
-  claim before Checked.of(pack, _, _) {
+  claim before Checked.of(pack, _, _, _) {
     every length: Int {
       if is_length(length, pack.lesson, options.sheets, options.questions) {
         length == pack.difficulties.size
@@ -59,7 +60,7 @@ fn make(options: Make) -> u8 {
 
   // The teacher is warned just when the sheets are short, and is told if nothing is printed.
   claim before print(_) {
-    any Checked.of(pack, _, _) returned _ {
+    any Checked.of(pack, _, _, _) returned _ {
       if pack.difficulties.size < options.questions {
         Log.line called
       } else {
@@ -71,21 +72,25 @@ fn make(options: Make) -> u8 {
   claim if result == 0 { io.write_stdout returned _ } else { Log.line called }
 
   // She goes without sheets only if the search, Python's check or the printing failed.
-  claim result == 0 or Pack.make failed _ or Checked.of failed _ or io.write_stdout failed _
+  claim result == 0
+    or Pack.make failed _
+    or Python.new failed _
+    or Checked.of failed _
+    or io.write_stdout failed _
   claim before Pack.make(lesson, sheets, wanted, _) {
     options.asks_for(lesson) and sheets == options.sheets and wanted == options.questions
   }
 
+  python = Python.new() catch e { return report_failed_check(e) }
   seed = options.seed else (1 + Random.below(99_999))
   pack = Pack.make(options.lesson(), options.sheets, options.questions, seed) catch e {
     return report(1, "nothing was printed. {shortage(e.qualifying, options.sheets)}")
   }
 
-  checked = Checked.of(pack, seed, options.key) catch e {
+  checked = Checked.of(pack, seed, options.key, python) catch e {
     return match e {
       Disagreement(found) => report(3, "nothing was printed, since Python found that {found.fault}")
-      glue.LibraryError(error) =>
-        report(3, "nothing was printed, since Python's check failed: {error.message}")
+      glue.LibraryError(error) => report_failed_check(error)
     }
   }
 
@@ -97,6 +102,10 @@ fn make(options: Make) -> u8 {
   }
 
   print(checked.text)
+}
+
+fn report_failed_check(error: glue.LibraryError) -> u8 {
+  report(3, "nothing was printed, since Python's check failed: {error.message}")
 }
 
 spec fn is_as_asked(pack: Pack, options: Make) -> Bool {

@@ -85,9 +85,14 @@ test "nothing is printed if Python can't read the pages" with scenarios {
 
 // A call panics if Python dies in it. There's no `forward`, so a new call has to be added here.
 type DyingPython { fatal: PythonCall }
-type PythonCall = find_faults | read_back
+type PythonCall = identity | find_faults | read_back
 
 DyingPython is Checker {
+  fn identity(self) -> Text {
+    if @fatal == :identity { panic("Python died") }
+    Checker.identity()
+  }
+
   fn find_faults(self, entries: [Entry]) -> List<Text> {
     if @fatal == :find_faults { panic("Python died") }
     Checker.find_faults(entries)
@@ -113,6 +118,11 @@ test "nothing is printed if Python dies, in any call" with scenarios {
       expect run_command("{borrowing} --key {each("worked", "short")}") == python_died()
     })
   }
+}
+
+test "nothing is printed if another Python has taken over, for either check" with scenarios {
+  for _ in 0..each(1, 2) { Checker.identity.answer_next("the first Python") }
+  with_tool(() => { expect run_command(borrowing) == python_died() })
 }
 
 test "output that's lost is reported" with scenarios {
