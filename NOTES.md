@@ -1,7 +1,7 @@
 # Notes
 
 ## Open questions
-- Should a short key keep the "Check the working for:" line? The ticket gives each question one line and doesn't mention ignored mistakes, but rule 4 has the key name them, or a lucky answer would be marked right. So it's kept, on a line of its own under the question. It appears only with `--ignore-mistakes`, and only where an ignored mistake gets the question right.
+None.
 
 ## Rules that must always hold
 1. Every line of a worked answer equals the question exactly.
@@ -20,10 +20,11 @@
 - A question has two numbers above zero, at least one fraction, and an answer above zero. Its fractions are proper.
 - A question's fractions are in lowest terms, unless it's a sum or a difference with one denominator, as in 4/8 − 1/8.
 - A whole number plus a plain fraction, such as 3 + 1/2, isn't set, since it takes no work.
-- In a product or a quotient, each number's top is at most 12 once it's improper, and again once the divisor is flipped, to stay within the times tables. Bottoms are limited only by the two lists of denominators.
+- In a product or a quotient, each number's top is at most 12 once it's improper, and again once the divisor is flipped, to stay within the times tables. That limit doesn't cover bottoms or renaming, which only the two lists of denominators limit.
 - The working goes in this order: rename to the lowest common denominator or write as fractions, borrow or flip, calculate, take out the wholes, simplify. Nothing is canceled before multiplying.
 - Every answer is finished. So without `simplify` or `carry`, a question that would need it is left out, and isn't left half done.
 - `mixed` is needed only for a mixed number in the question, so 5 − 2/3 takes just `subtract` and `borrow`.
+- Borrowing from a mixed number's whole counts as `borrow`, as borrowing from a plain whole number does.
 - Dividing needs `multiply` too, but `--focus multiply` sets no divisions.
 - A mistake counts only where the question, or a later line of its working, gives a chance to make it. So `wholes_ignored` rules out 3 − 2 1/4, since the wholes of 2 4/4 − 2 1/4 cancel, but not 1 − 1/4.
 - A mistake is one slip, with the rest done right. If it leaves a top that's too large to take away, both borrowing and taking the smaller from the larger are tried.
@@ -34,8 +35,9 @@
 - A question that's let in by ignoring a mistake, or by a working denominator, is scored, drawn and counted like any other.
 - The key's "Check the working for:" line comes under the finished answer and starts under the equals signs, on either key. It moves neither the hints nor the equals signs. It names each mistake once, in the order of `mistakes`, and stays one line however long it is.
 - A short key has no blank lines between questions, and no line ends in a space. Each key is padded by itself, to its own longest question.
-- A sum or a product that's turned around is a repeat. Questions that only have the same value or answer aren't.
-- Difficulty is a score for each skill that's needed, plus one for the size of the denominator or the product. A sheet draws as evenly as it can on all the scores.
+- A sum or a product that's turned around is a repeat. Questions that only have the same value or answer aren't, and nor is one that's a line of another's working.
+- Difficulty is a score for each skill that's needed, plus one for the size of the denominator or the product. A sheet draws as evenly as it can on all the scores. Sheets match by score alone, so their operations and answers may differ.
+- A set number needs the same options, and the pages don't show them. A lesson keeps its questions, in their order, for as long as the same ones qualify.
 - An option that's given twice takes its last value, so lists need commas.
 - Each worksheet and each key starts a page. A worksheet's question numbers run on over its pages, all aligned to the widest. A long key runs on, and the printer decides where it breaks.
 - A place on the sheets is filled only if every sheet can have a different question of that score. So a few qualifying questions may go unused, even when the sheets are short.
