@@ -353,6 +353,8 @@ proof fn ten_tenths_are_a_whole(question: Question) {
   spec answer = Value { top: (left.whole - right.whole) * common + first - second, bottom: common }
   prove first * 10 == left.top * common and second * right.bottom == right.top * common
   prove first < second
+
+  // Once they're renamed, the ten tenths are just the whole that the key borrows.
   prove (left.top + 10) * (common / 10) == first + common
   prove answers(:ten_borrowed, question).has(answer)
   prove equal(answer, of_calculation(question))
