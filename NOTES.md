@@ -1,7 +1,7 @@
 # Notes
 
 ## Open questions
-None.
+- Is rule 7's exit code needed even where Stet's runtime ends the program by itself? It exits with 2 if Python dies as the program starts, and with 101 if the helper that starts Python is killed while no check is under way. No pages are printed either way. Changing those codes would take a second process to watch the first, so they're left.
 
 ## Rules that must always hold
 1. Every line of a worked answer equals the question exactly.
