@@ -13,6 +13,19 @@ fn refusal(exit_code: u8, message: Str) -> CommandResult {
   CommandResult { exit_code, stderr: "worksheets: {message}\n" }
 }
 
+const golden = embed "golden/"
+
+// Expects the command to print just what golden/NAME.txt holds, with no message but the warning.
+fn expect_pages(command: Str, name: Str, warning: Str = "") {
+  (_, pages) = golden.first_where(((file, _)) => file == "{name}.txt")
+    else panic("there's no such golden file")
+  stderr = if warning.is_empty() { "" } else { "worksheets: {warning}\n" }
+  with_tool(() => {
+    expect run_command(command)
+      == CommandResult { exit_code: 0, stdout: pages.utf8_lossy(), stderr }
+  })
+}
+
 test "twenty questions on borrowing, on three sheets with their keys" with scenarios {
   with_tool(() => {
     result = run_command(borrowing)
@@ -194,190 +207,41 @@ test "all the mistakes can be ignored, in any order" with scenarios {
 }
 
 test "the key names each ignored mistake once, in the listed order" with scenarios {
-  with_tool(() => {
-    lesson = "{borrowing} --denominators 2 --max-whole 1 --sheets 1 --questions 1 --seed 1"
-    worksheet = """
-      Fractions: set 1, worksheet 1
-
-      Name: ______________________________
-
-
-                 1
-      1)   1  −  ─  =
-                 2
-
-
-      """
-    key = """
-      Fractions: set 1, worksheet 1, answer key
-
-      1)    1 − 1/2
-          = 2/2 − 1/2  borrow one whole
-          = 1/2        subtract
-          Check the working for: wholes_ignored, borrowed_and_turned, wrong_operation
-
-      """
-    expect run_command(
-      "{lesson} --ignore-mistakes wrong_operation,borrowed_and_turned,wholes_ignored,wrong_operation"
-    ) == CommandResult { exit_code: 0, stdout: "{worksheet}\x0c{key}" }
-  })
+  expect_pages(
+    "{borrowing} --denominators 2 --max-whole 1 --sheets 1 --questions 1 --seed 1 --ignore-mistakes wrong_operation,borrowed_and_turned,wholes_ignored,wrong_operation",
+    "three_mistakes_named",
+  )
 }
 
 test "the key leaves out an ignored mistake that doesn't get the question right" with scenarios {
-  with_tool(() => {
-    lesson = "{borrowing} --denominators 2 --max-whole 2 --sheets 1 --questions 2 --seed 2"
-    worksheet = """
-      Fractions: set 2, worksheet 1
-
-      Name: ______________________________
-
-
-                 1
-      1)   2  −  ─  =
-                 2
-
-
-      """
-    key = """
-      Fractions: set 2, worksheet 1, answer key
-
-      1)    2 − 1/2
-          = 1 2/2 − 1/2  borrow one whole
-          = 1 1/2        subtract
-          Check the working for: borrowed_and_turned
-
-      """
-    expect run_command("{lesson} --ignore-mistakes borrowed_and_turned,ten_borrowed")
-      == CommandResult {
-        exit_code: 0,
-        stdout: "{worksheet}\x0c{key}",
-        stderr: "worksheets: each sheet has 1 question, not 2. Only 1 question qualifies. {see_advice}\n",
-      }
-  })
+  expect_pages(
+    "{borrowing} --denominators 2 --max-whole 2 --sheets 1 --questions 2 --seed 2 --ignore-mistakes borrowed_and_turned,ten_borrowed",
+    "one_of_two_mistakes_named",
+    warning: "each sheet has 1 question, not 2. Only 1 question qualifies. {see_advice}",
+  )
 }
 
 test "only a question that an ignored mistake gets right has a reminder" with scenarios {
-  with_tool(() => {
-    lesson = "make --skills multiply,divide,improper,carry --focus divide --denominators 3 --max-whole 2 --sheets 1 --questions 3 --seed 3"
-    worksheet = """
-      Fractions: set 3, worksheet 1
-
-      Name: ______________________________
-
-
-           1     1                                 2     1
-      1)   ─  ÷  ─  =                         2)   ─  ÷  ─  =
-           3     3                                 3     3
-
-
-                 1
-      3)   2  ÷  ─  =
-                 3
-
-
-      """
-    key = """
-      Fractions: set 3, worksheet 1, answer key
-
-      1)    1/3 ÷ 1/3
-          = 1/3 × 3/1  flip the divisor
-          = 3/3        multiply
-          = 1          take out the wholes
-          Check the working for: first_flipped
-
-      2)    2/3 ÷ 1/3
-          = 2/3 × 3/1  flip the divisor
-          = 6/3        multiply
-          = 2          take out the wholes
-
-      3)    2 ÷ 1/3
-          = 2/1 ÷ 1/3  write as fractions
-          = 2/1 × 3/1  flip the divisor
-          = 6/1        multiply
-          = 6          take out the wholes
-
-      """
-    expect run_command("{lesson} --ignore-mistakes first_flipped")
-      == CommandResult { exit_code: 0, stdout: "{worksheet}\x0c{key}" }
-  })
+  expect_pages(
+    "make --skills multiply,divide,improper,carry --focus divide --denominators 3 --max-whole 2 --sheets 1 --questions 3 --seed 3 --ignore-mistakes first_flipped",
+    "one_reminder_in_three",
+  )
 }
 
 test "a mistake that's lucky on several lines is named once" with scenarios {
-  with_tool(() => {
-    lesson = "make --skills multiply,divide,improper,carry --focus divide --denominators 2 --max-whole 1 --sheets 1 --questions 2 --seed 4 --ignore-mistakes wrong_operation"
-    worksheet = """
-      Fractions: set 4, worksheet 1
-
-      Name: ______________________________
-
-
-                 1
-      1)   1  ÷  ─  =
-                 2
-
-
-      """
-    key = """
-      Fractions: set 4, worksheet 1, answer key
-
-      1)    1 ÷ 1/2
-          = 1/1 ÷ 1/2  write as fractions
-          = 1/1 × 2/1  flip the divisor
-          = 2/1        multiply
-          = 2          take out the wholes
-          Check the working for: wrong_operation
-
-      """
-    expect run_command(lesson) == CommandResult {
-      exit_code: 0,
-      stdout: "{worksheet}\x0c{key}",
-      stderr: "worksheets: each sheet has 1 question, not 2. Only 1 question qualifies. {see_advice}\n",
-    }
-  })
+  expect_pages(
+    "make --skills multiply,divide,improper,carry --focus divide --denominators 2 --max-whole 1 --sheets 1 --questions 2 --seed 4 --ignore-mistakes wrong_operation",
+    "lucky_on_several_lines",
+    warning: "each sheet has 1 question, not 2. Only 1 question qualifies. {see_advice}",
+  )
 }
 
 test "no question borrows from tenths, even if they're renamed" with scenarios {
-  with_tool(() => {
-    lesson = "make --skills subtract,borrow,mixed,unrelated --focus borrow --denominators 4,10 --working-denominators 20 --max-whole 1 --sheets 1 --seed 1 --key short"
-    worksheet = """
-      Fractions: set 1, worksheet 1
-
-      Name: ______________________________
-
-
-                 3                                       1
-      1)   1  −  ─  =                         2)   1  −  ─  =
-                 4                                       4
-
-
-             1     2                                 2     3
-      3)   1 ─  −  ─  =                       4)   1 ─  −  ─  =
-             4     4                                 4     4
-
-
-             1      9                                1      7
-      5)   1 ─  −  ──  =                      6)   1 ─  −  ──  =
-             4     10                                4     10
-
-
-      """
-    key = """
-      Fractions: set 1, worksheet 1, answer key
-
-      1)  1 − 3/4      = 1/4
-      2)  1 − 1/4      = 3/4
-      3)  1 1/4 − 2/4  = 3/4
-      4)  1 2/4 − 3/4  = 3/4
-      5)  1 1/4 − 9/10 = 7/20
-      6)  1 1/4 − 7/10 = 11/20
-
-      """
-    expect run_command(lesson) == CommandResult {
-      exit_code: 0,
-      stdout: "{worksheet}\x0c{key}",
-      stderr: "worksheets: each sheet has 6 questions, not 20. Only 6 questions qualify. {see_advice}\n",
-    }
-  })
+  expect_pages(
+    "make --skills subtract,borrow,mixed,unrelated --focus borrow --denominators 4,10 --working-denominators 20 --max-whole 1 --sheets 1 --seed 1 --key short",
+    "no_borrowing_from_tenths",
+    warning: "each sheet has 6 questions, not 20. Only 6 questions qualify. {see_advice}",
+  )
 }
 
 test "no division is answered by copying its fraction" with scenarios {
@@ -391,157 +255,17 @@ test "no division is answered by copying its fraction" with scenarios {
 }
 
 test "the key names wholes_ignored where the answer is the question's fraction" with scenarios {
-  with_tool(() => {
-    lesson = "make --skills multiply,divide,improper,mixed,simplify --focus mixed --denominators 2 --working-denominators 2-10 --max-whole 5 --sheets 1 --seed 5 --ignore-mistakes wholes_ignored --key short"
-    worksheet = """
-      Fractions: set 5, worksheet 1
-
-      Name: ______________________________
-
-
-              1     1                                 1
-       1)   1 ─  ×  ─  =                       2)   1 ─  ÷  2  =
-              2     2                                 2
-
-
-                    1                                 1
-       3)   2  ÷  2 ─  =                       4)   2 ─  ÷  3  =
-                    2                                 2
-
-
-              1                                             1
-       5)   1 ─  ÷  4  =                       6)   2  ÷  4 ─  =
-              2                                             2
-
-
-              1                                       1
-       7)   4 ─  ÷  5  =                       8)   1 ─  ÷  5  =
-              2                                       2
-
-
-              1                                             1
-       9)   3 ─  ÷  5  =                      10)   3  ÷  3 ─  =
-              2                                             2
-
-
-              1                                       1
-      11)   2 ─  ÷  4  =                      12)   3 ─  ÷  4  =
-              2                                       2
-
-
-                    1                                       1
-      13)   4  ÷  4 ─  =                      14)   2  ÷  3 ─  =
-                    2                                       2
-
-
-            1       1                                 1
-      15)   ─  ÷  1 ─  =                      16)   1 ─  ÷  3  =
-            2       2                                 2
-
-
-              1       1                             1       1
-      17)   1 ─  ÷  2 ─  =                    18)   ─  ÷  2 ─  =
-              2       2                             2       2
-
-
-                    1                                 1
-      19)   3  ÷  4 ─  =                      20)   2 ─  ÷  5  =
-                    2                                 2
-
-
-      """
-    key = """
-      Fractions: set 5, worksheet 1, answer key
-
-       1)  1 1/2 × 1/2   = 3/4
-       2)  1 1/2 ÷ 2     = 3/4
-       3)  2 ÷ 2 1/2     = 4/5
-       4)  2 1/2 ÷ 3     = 5/6
-       5)  1 1/2 ÷ 4     = 3/8
-       6)  2 ÷ 4 1/2     = 4/9
-       7)  4 1/2 ÷ 5     = 9/10
-       8)  1 1/2 ÷ 5     = 3/10
-       9)  3 1/2 ÷ 5     = 7/10
-      10)  3 ÷ 3 1/2     = 6/7
-      11)  2 1/2 ÷ 4     = 5/8
-      12)  3 1/2 ÷ 4     = 7/8
-      13)  4 ÷ 4 1/2     = 8/9
-      14)  2 ÷ 3 1/2     = 4/7
-      15)  1/2 ÷ 1 1/2   = 1/3
-      16)  1 1/2 ÷ 3     = 1/2
-                         Check the working for: wholes_ignored
-      17)  1 1/2 ÷ 2 1/2 = 3/5
-      18)  1/2 ÷ 2 1/2   = 1/5
-      19)  3 ÷ 4 1/2     = 2/3
-      20)  2 1/2 ÷ 5     = 1/2
-                         Check the working for: wholes_ignored
-
-      """
-    expect run_command(lesson) == CommandResult { exit_code: 0, stdout: "{worksheet}\x0c{key}" }
-  })
+  expect_pages(
+    "make --skills multiply,divide,improper,mixed,simplify --focus mixed --denominators 2 --working-denominators 2-10 --max-whole 5 --sheets 1 --seed 5 --ignore-mistakes wholes_ignored --key short",
+    "fraction_copied",
+  )
 }
 
 test "the key names ten_borrowed where it's right before renaming" with scenarios {
-  with_tool(() => {
-    lesson = "make --skills subtract,borrow,mixed,unrelated --focus borrow --denominators 4,10 --working-denominators 20 --max-whole 1 --sheets 1 --questions 6 --seed 2 --ignore-mistakes ten_borrowed"
-    worksheet = """
-      Fractions: set 2, worksheet 1
-
-      Name: ______________________________
-
-
-                 3                                        1
-      1)   1  −  ─  =                         2)   1  −  ──  =
-                 4                                       10
-
-
-             2     3                                  1      2
-      3)   1 ─  −  ─  =                       4)   1 ──  −  ──  =
-             4     4                                 10     10
-
-
-              1     3                                 3     3
-      5)   1 ──  −  ─  =                      6)   1 ──  −  ─  =
-             10     4                                10     4
-
-
-      """
-    key = """
-      Fractions: set 2, worksheet 1, answer key
-
-      1)    1 − 3/4
-          = 4/4 − 3/4       borrow one whole
-          = 1/4             subtract
-
-      2)    1 − 1/10
-          = 10/10 − 1/10    borrow one whole
-          = 9/10            subtract
-          Check the working for: ten_borrowed
-
-      3)    1 2/4 − 3/4
-          = 6/4 − 3/4       borrow one whole
-          = 3/4             subtract
-
-      4)    1 1/10 − 2/10
-          = 11/10 − 2/10    borrow one whole
-          = 9/10            subtract
-          Check the working for: ten_borrowed
-
-      5)    1 1/10 − 3/4
-          = 1 2/20 − 15/20  rename both fractions
-          = 22/20 − 15/20   borrow one whole
-          = 7/20            subtract
-          Check the working for: ten_borrowed
-
-      6)    1 3/10 − 3/4
-          = 1 6/20 − 15/20  rename both fractions
-          = 26/20 − 15/20   borrow one whole
-          = 11/20           subtract
-          Check the working for: ten_borrowed
-
-      """
-    expect run_command(lesson) == CommandResult { exit_code: 0, stdout: "{worksheet}\x0c{key}" }
-  })
+  expect_pages(
+    "make --skills subtract,borrow,mixed,unrelated --focus borrow --denominators 4,10 --working-denominators 20 --max-whole 1 --sheets 1 --questions 6 --seed 2 --ignore-mistakes ten_borrowed",
+    "ten_borrowed_before_renaming",
+  )
 }
 
 test "ten that's borrowed from fifteenths is followed by turning the tops too" with scenarios {
@@ -566,35 +290,10 @@ test "an unknown mistake or an empty list is refused" with scenarios {
 }
 
 test "working denominators are in the key, and never on the worksheet" with scenarios {
-  with_tool(() => {
-    lesson = "make --skills multiply,divide --focus divide --denominators 3,4 --sheets 1 --questions 2 --seed 8"
-    worksheet = """
-      Fractions: set 8, worksheet 1
-
-      Name: ______________________________
-
-
-           1     1                                 1     2
-      1)   ─  ÷  ─  =                         2)   ─  ÷  ─  =
-           4     3                                 4     3
-
-
-      """
-    key = """
-      Fractions: set 8, worksheet 1, answer key
-
-      1)    1/4 ÷ 1/3
-          = 1/4 × 3/1  flip the divisor
-          = 3/4        multiply
-
-      2)    1/4 ÷ 2/3
-          = 1/4 × 3/2  flip the divisor
-          = 3/8        multiply
-
-      """
-    expect run_command("{lesson} --working-denominators 8,2")
-      == CommandResult { exit_code: 0, stdout: "{worksheet}\x0c{key}" }
-  })
+  expect_pages(
+    "make --skills multiply,divide --focus divide --denominators 3,4 --sheets 1 --questions 2 --seed 8 --working-denominators 8,2",
+    "working_denominators",
+  )
 }
 
 test "working denominators up to 36 give 67 products" with scenarios {
@@ -606,223 +305,46 @@ test "working denominators up to 36 give 67 products" with scenarios {
 }
 
 test "a short key has ten answers on ten lines" with scenarios {
-  with_tool(() => {
-    lesson = "make --skills subtract,borrow --focus borrow --sheets 1 --questions 10 --seed 7"
-    worksheet = """
-      Fractions: set 7, worksheet 1
-
-      Name: ______________________________
-
-
-                  1                                       1
-       1)   1  −  ─  =                         2)   1  −  ─  =
-                  3                                       4
-
-
-                  2                                       1
-       3)   4  −  ─  =                         4)   6  −  ─  =
-                  5                                       5
-
-
-                  4                                       3
-       5)   8  −  ─  =                         6)   4  −  ─  =
-                  5                                       8
-
-
-                  3                                        1
-       7)   5  −  ─  =                         8)   3  −  ──  =
-                  8                                       12
-
-
-                   1                                       7
-       9)   4  −  ──  =                       10)   8  −  ──  =
-                  12                                      12
-
-
-      """
-    key = """
-      Fractions: set 7, worksheet 1, answer key
-
-       1)  1 − 1/3  = 2/3
-       2)  1 − 1/4  = 3/4
-       3)  4 − 2/5  = 3 3/5
-       4)  6 − 1/5  = 5 4/5
-       5)  8 − 4/5  = 7 1/5
-       6)  4 − 3/8  = 3 5/8
-       7)  5 − 3/8  = 4 5/8
-       8)  3 − 1/12 = 2 11/12
-       9)  4 − 1/12 = 3 11/12
-      10)  8 − 7/12 = 7 5/12
-
-      """
-    expect run_command("{lesson} --key short")
-      == CommandResult { exit_code: 0, stdout: "{worksheet}\x0c{key}" }
-  })
+  expect_pages(
+    "make --skills subtract,borrow --focus borrow --sheets 1 --questions 10 --seed 7 --key short",
+    "short_key_of_ten",
+  )
 }
 
 test "each short key is padded by itself" with scenarios {
-  with_tool(() => {
-    lesson = "make --skills subtract,borrow,mixed,related --focus borrow --sheets 2 --questions 2 --seed 12"
-    first_worksheet = """
-      Fractions: set 12, worksheet 1
-
-      Name: ______________________________
-
-
-                   1                                 3       1
-      1)   9  −  7 ─  =                       2)   7 ─  −  3 ─  =
-                   4                                 8       2
-
-
-      """
-    second_worksheet = """
-      Fractions: set 12, worksheet 2
-
-      Name: ______________________________
-
-
-                   1                                 1       3
-      1)   8  −  5 ─  =                       2)   5 ─  −  3 ─  =
-                   4                                 8       4
-
-
-      """
-    first_key = """
-      Fractions: set 12, worksheet 1, answer key
-
-      1)  9 − 7 1/4     = 1 3/4
-      2)  7 3/8 − 3 1/2 = 3 7/8
-
-      """
-    second_key = """
-      Fractions: set 12, worksheet 2, answer key
-
-      1)  8 − 5 1/4     = 2 3/4
-      2)  5 1/8 − 3 3/4 = 1 3/8
-
-      """
-    expect run_command("{lesson} --key short") == CommandResult {
-      exit_code: 0,
-      stdout: "{first_worksheet}\x0c{second_worksheet}\x0c{first_key}\x0c{second_key}",
-    }
-  })
+  expect_pages(
+    "make --skills subtract,borrow,mixed,related --focus borrow --sheets 2 --questions 2 --seed 12 --key short",
+    "two_short_keys",
+  )
 }
 
 test "a short key has the finished answers to divisions" with scenarios {
-  with_tool(() => {
-    lesson = "make --skills multiply,divide,improper,carry,simplify --focus divide --sheets 1 --questions 4 --seed 5"
-    worksheet = """
-      Fractions: set 5, worksheet 1
-
-      Name: ______________________________
-
-
-           1     2                                 2     1
-      1)   ─  ÷  ─  =                         2)   ─  ÷  ─  =
-           3     5                                 5     5
-
-
-           4     1                                 5     1
-      3)   ─  ÷  ─  =                         4)   ─  ÷  ─  =
-           5     6                                 6     8
-
-
-      """
-    key = """
-      Fractions: set 5, worksheet 1, answer key
-
-      1)  1/3 ÷ 2/5 = 5/6
-      2)  2/5 ÷ 1/5 = 2
-      3)  4/5 ÷ 1/6 = 4 4/5
-      4)  5/6 ÷ 1/8 = 6 2/3
-
-      """
-    expect run_command("{lesson} --key short")
-      == CommandResult { exit_code: 0, stdout: "{worksheet}\x0c{key}" }
-  })
+  expect_pages(
+    "make --skills multiply,divide,improper,carry,simplify --focus divide --sheets 1 --questions 4 --seed 5 --key short",
+    "short_key_of_divisions",
+  )
 }
 
 test "a short sheet has its warning with a short key too" with scenarios {
-  with_tool(() => {
-    lesson = "make --skills subtract --focus subtract --denominators 3 --sheets 1 --seed 1"
-    worksheet = """
-      Fractions: set 1, worksheet 1
-
-      Name: ______________________________
-
-
-           2     1
-      1)   ─  −  ─  =
-           3     3
-
-
-      """
-    key = """
-      Fractions: set 1, worksheet 1, answer key
-
-      1)  2/3 − 1/3 = 1/3
-
-      """
-    expect run_command("{lesson} --key short") == CommandResult {
-      exit_code: 0,
-      stdout: "{worksheet}\x0c{key}",
-      stderr: "worksheets: each sheet has 1 question, not 20. Only 1 question qualifies. {see_advice}\n",
-    }
-  })
+  expect_pages(
+    "make --skills subtract --focus subtract --denominators 3 --sheets 1 --seed 1 --key short",
+    "short_key_of_short_sheet",
+    warning: "each sheet has 1 question, not 20. Only 1 question qualifies. {see_advice}",
+  )
 }
 
 test "the last --key counts" with scenarios {
-  with_tool(() => {
-    lesson = "make --skills multiply --focus multiply --working-denominators 2-36 --sheets 1 --questions 3 --seed 2"
-    worksheet = """
-      Fractions: set 2, worksheet 1
-
-      Name: ______________________________
-
-
-           1     1                                 3     3
-      1)   ─  ×  ─  =                         2)   ─  ×  ─  =
-           2     2                                 4     4
-
-
-           1      5
-      3)   ─  ×  ──  =
-           3     12
-
-
-      """
-    key = """
-      Fractions: set 2, worksheet 1, answer key
-
-      1)    1/2 × 1/2
-          = 1/4         multiply
-
-      2)    3/4 × 3/4
-          = 9/16        multiply
-
-      3)    1/3 × 5/12
-          = 5/36        multiply
-
-      """
-    expect run_command("{lesson} --key short --key worked")
-      == CommandResult { exit_code: 0, stdout: "{worksheet}\x0c{key}" }
-  })
+  expect_pages(
+    "make --skills multiply --focus multiply --working-denominators 2-36 --sheets 1 --questions 3 --seed 2 --key short --key worked",
+    "worked_key_of_products",
+  )
 }
 
 test "a short key still says whose working to check" with scenarios {
-  with_tool(() => {
-    lesson = "make --skills multiply,divide,improper,carry --focus divide --denominators 3 --max-whole 2 --sheets 1 --questions 3 --seed 3"
-    result = run_command("{lesson} --ignore-mistakes first_flipped --key short")
-    expect result.exit_code == 0 and result.stdout.cut('\x0c').1 == """
-      Fractions: set 3, worksheet 1, answer key
-
-      1)  1/3 ÷ 1/3 = 1
-                    Check the working for: first_flipped
-      2)  2/3 ÷ 1/3 = 2
-      3)  2 ÷ 1/3   = 6
-
-      """
-  })
+  expect_pages(
+    "make --skills multiply,divide,improper,carry --focus divide --denominators 3 --max-whole 2 --sheets 1 --questions 3 --seed 3 --ignore-mistakes first_flipped --key short",
+    "one_reminder_in_short_key",
+  )
 }
 
 test "the key changes neither the worksheets, the messages nor the exit code" with scenarios {
@@ -837,23 +359,19 @@ test "the key changes neither the worksheets, the messages nor the exit code" wi
   })
 }
 
-const set_6: [u8] = embed "golden/set_6.txt"
-const set_8: [u8] = embed "golden/set_8.txt"
-
 test "a worksheet goes on to a new page after twenty questions, and its key runs on"
     with scenarios {
-  with_tool(() => {
-    lesson = "make --skills subtract,related --focus related --sheets 1 --questions 30 --seed 6 --ignore-mistakes renamed_by_adding --key short"
-    expect run_command(lesson) == CommandResult { exit_code: 0, stdout: set_6.utf8_lossy() }
-  })
+  expect_pages(
+    "make --skills subtract,related --focus related --sheets 1 --questions 30 --seed 6 --ignore-mistakes renamed_by_adding --key short",
+    "one_sheet_of_two_pages",
+  )
 }
 
 test "every page of every worksheet comes before the keys" with scenarios {
-  with_tool(() => {
-    lesson =
-      "make --skills subtract,borrow --focus borrow --sheets 2 --questions 41 --seed 8 --key short"
-    expect run_command(lesson) == CommandResult { exit_code: 0, stdout: set_8.utf8_lossy() }
-  })
+  expect_pages(
+    "{borrowing} --sheets 2 --questions 41 --seed 8 --key short",
+    "two_sheets_of_three_pages",
+  )
 }
 
 fn expect_advice(options: Str, lines: Str) {
