@@ -23,3 +23,15 @@ pub fn expect_pages(command: Str, name: Str, warning: Str = "") {
       == CommandResult { exit_code: 0, stdout: pages.utf8_lossy(), stderr }
   })
 }
+
+// `make` only says how many questions qualify if there are too few. So this asks for one more sheet
+// than that, with a question on each, and reads the count in the refusal.
+pub fn expect_qualifying(command: Str, count: Int) {
+  sheets = count + 1
+  with_tool(() => {
+    expect run_command("{command} --sheets {sheets} --questions 1") == refusal(
+      1,
+      "nothing was printed. Only {count} questions qualify, and the {sheets} sheets have to match without sharing any. {see_advice}",
+    )
+  })
+}

@@ -1,6 +1,6 @@
 // The questions that mistakes rule out, and the key's reminders of those that are ignored.
 import server/scenarios { run_command }
-import /src/main { borrowing, expect_pages, refusal, see_advice, with_tool }
+import /src/main { borrowing, expect_pages, expect_qualifying, refusal, see_advice, with_tool }
 import /src/mistakes { Mistake }
 
 with scenarios
@@ -14,36 +14,28 @@ test "no question borrows from tenths, even if they're renamed" {
 }
 
 test "no division is answered by copying its fraction" {
-  with_tool(() => {
-    lesson = "make --skills multiply,divide,improper,mixed,simplify --focus divide --sheets 112 --questions 1"
-    expect run_command(lesson) == refusal(
-      1,
-      "nothing was printed. Only 111 questions qualify, and the 112 sheets have to match without sharing any. {see_advice}",
-    )
-  })
+  expect_qualifying("make --skills multiply,divide,improper,mixed,simplify --focus divide", 111)
 }
 
 test "ten that's borrowed from fifteenths is followed by turning the tops too" {
-  with_tool(() => {
-    lesson = "make --skills subtract,borrow,mixed,unrelated,simplify --focus borrow --denominators 10,15 --working-denominators 2-30 --max-whole 3 --sheets 1000 --questions 1"
-    expect run_command(lesson) == refusal(
-      1,
-      "nothing was printed. Only 444 questions qualify, and the 1000 sheets have to match without sharing any. {see_advice}",
-    )
-  })
+  expect_qualifying(
+    "make --skills subtract,borrow,mixed,unrelated,simplify --focus borrow --denominators 10,15 --working-denominators 2-30 --max-whole 3",
+    444,
+  )
 }
+
+const tenths_despite_ten_borrowed = "{borrowing} --denominators 10 --ignore-mistakes ten_borrowed"
 
 test "ignoring ten_borrowed lets a class borrow in tenths" {
   with_tool(() => {
-    tenths = "{borrowing} --denominators 10 --ignore-mistakes ten_borrowed"
-    result = run_command("{tenths} --sheets 1 --questions 35")
+    result = run_command("{tenths_despite_ten_borrowed} --sheets 1 --questions 35")
     expect result.exit_code == 0 and result.stderr == "" and not result.stdout.contains("9 − 9/10")
     expect result.stdout.count("Check the working for: ten_borrowed\n") == 35
-    expect run_command("{tenths} --sheets 36 --questions 1") == refusal(
-      1,
-      "nothing was printed. Only 35 questions qualify, and the 36 sheets have to match without sharing any. {see_advice}",
-    )
   })
+}
+
+test "ignoring ten_borrowed lets in 35 questions in tenths, and no more" {
+  expect_qualifying(tenths_despite_ten_borrowed, 35)
 }
 
 test "a mistake that isn't ignored still rules a question out" {

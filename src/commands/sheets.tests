@@ -1,6 +1,8 @@
 // The worksheets that `make` prints, and what the teacher is told if they're short or lost.
 import server/scenarios { run_command }
-import /src/main { borrowing, expect_pages, multiplying, refusal, see_advice, with_tool }
+import /src/main {
+  borrowing, expect_pages, expect_qualifying, multiplying, refusal, see_advice, with_tool,
+}
 
 with scenarios
 
@@ -64,11 +66,7 @@ test "working denominators are in the key, and never on the worksheet" {
 }
 
 test "working denominators up to 36 give 67 products" {
-  with_tool(() => {
-    result = run_command("make {multiplying} --working-denominators 2-36 --sheets 68 --questions 1")
-    expect result.exit_code == 1 and result.stdout == ""
-    expect result.stderr.contains("Only 67 questions qualify")
-  })
+  expect_qualifying("make {multiplying} --working-denominators 2-36", 67)
 }
 
 test "a worksheet goes on to a new page after twenty questions, and its key runs on" {
