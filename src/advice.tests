@@ -1,11 +1,9 @@
 import random
-import ./examples { lesson_of }
+import ./examples { lesson_of, thirds_and_fifths }
 import ./pack { Pack }
 
-// Three questions in thirds qualify, and eight harder ones in fifths.
 fn few(sheets: Count, questions: Count) -> Request {
-  lesson = lesson_of([:subtract, :borrow], :borrow, [2, 3, 5], max_whole: 2)
-  Request { lesson, sheets, questions }
+  Request { lesson: thirds_and_fifths(), sheets, questions }
 }
 
 fn Advice.has(self, change: Change, length: Int) -> Bool {

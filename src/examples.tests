@@ -58,3 +58,9 @@ pub fn lesson_of(
     working_denominators: Set.of(working_denominators),
   }
 }
+
+// Three questions in thirds qualify, and eight harder ones in fifths. A mistake gets those in
+// halves right.
+pub fn thirds_and_fifths() -> Lesson {
+  lesson_of([:subtract, :borrow], :borrow, [2, 3, 5], max_whole: 2)
+}

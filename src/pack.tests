@@ -1,9 +1,4 @@
-import ./examples { lesson_of }
-
-// Three questions in thirds qualify, and eight harder ones in fifths.
-fn few() -> Lesson {
-  lesson_of([:subtract, :borrow], :borrow, [2, 3, 5], max_whole: 2)
-}
+import ./examples { lesson_of, thirds_and_fifths }
 
 fn sizes(pack: Pack) -> List<Int> { pack.sheets.map(sheet => sheet.size) }
 
@@ -14,15 +9,17 @@ test "the sheets are full when enough questions qualify" (seed: Int) {
 }
 
 test "the sheets are shortened when too few qualify" (seed: Int) {
-  expect sizes(Pack.make(few(), 1, 20, seed)) == [11]
-  expect sizes(Pack.make(few(), 2, 20, seed)) == [5, 5]
-  expect Pack.make(few(), 4, 20, seed).difficulties == [5, 5]
-  expect Pack.make(few(), 9, 20, seed) fails TooFew { qualifying: 11 }
+  expect sizes(Pack.make(thirds_and_fifths(), 1, 20, seed)) == [11]
+  expect sizes(Pack.make(thirds_and_fifths(), 2, 20, seed)) == [5, 5]
+  expect Pack.make(thirds_and_fifths(), 4, 20, seed).difficulties == [5, 5]
+  expect Pack.make(thirds_and_fifths(), 9, 20, seed) fails TooFew { qualifying: 11 }
 }
 
 test "the largest counts are only too many" {
-  expect sizes(Pack.make(few(), 2, Int.max_value(), 1)) == [5, 5]
-  expect Pack.make(few(), Int.max_value(), Int.max_value(), 1) fails TooFew { qualifying: 11 }
+  expect sizes(Pack.make(thirds_and_fifths(), 2, Int.max_value(), 1)) == [5, 5]
+  expect Pack.make(thirds_and_fifths(), Int.max_value(), Int.max_value(), 1) fails TooFew {
+    qualifying: 11,
+  }
 }
 
 test "a seed repeats its questions, and another seed gives others" {

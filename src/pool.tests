@@ -1,8 +1,8 @@
-import ./examples { lesson_of }
+import ./examples { thirds_and_fifths }
 
 fn borrowing(keep: Int, seed: Int) -> Pool {
   var rng = random.new(seed)
-  Pool.gather(lesson_of([:subtract, :borrow], :borrow, [2, 3, 5], max_whole: 2), keep, edit rng)
+  Pool.gather(thirds_and_fifths(), keep, edit rng)
 }
 
 fn Pool.draw_all(edit self, score: Int) -> List<Text> {

@@ -1,13 +1,12 @@
 import random
-import ./examples { lesson_of }
+import ./examples { lesson_of, thirds_and_fifths }
 import ./pool { Pool }
 
 test "a survey counts its own lesson, and a wider one" {
   thirds = lesson_of([:subtract, :borrow], :borrow, [3], max_whole: 1)
-  wider = lesson_of([:subtract, :borrow], :borrow, [2, 3, 5], max_whole: 2)
   survey = Survey.of(thirds, lesson_of(Skill.all, :borrow))
   expect survey.counts(thirds) == [0, 0, 0, 0, 2]
-  expect survey.counts(wider) == [0, 0, 0, 0, 3, 8]
+  expect survey.counts(thirds_and_fifths()) == [0, 0, 0, 0, 3, 8]
 }
 
 type SmallBottom = Int where 2 <= it <= 6
