@@ -14,7 +14,7 @@ pub fn refusal(exit_code: u8, message: Str) -> CommandResult {
 const golden = embed "golden/"
 
 // Expects the command to print just what golden/NAME.txt holds, with no message but the warning.
-pub fn expect_pages(command: Str, name: Str, warning: Str = "") {
+pub fn expect_golden(command: Str, name: Str, warning: Str = "") {
   (_, pages) = golden.first_where(((file, _)) => file == "{name}.txt")
     else panic("there's no such golden file")
   stderr = if warning.is_empty() { "" } else { "worksheets: {warning}\n" }

@@ -74,6 +74,25 @@ test "advice counts the differences that renaming by adding gets right" {
   )
 }
 
+test "advice on a lesson with no questions has what would give it some" {
+  expect_advice(
+    "--skills subtract,borrow --focus borrow --denominators 10",
+    """
+      Questions on each sheet: 0 of 20
+      20 with --denominators 10,11
+      17 with --denominators 7,10
+      17 with --denominators 9,10
+      11 with --denominators 5,10
+      11 with --denominators 8,10
+      11 with --ignore-mistakes ten_borrowed
+      9 with --denominators 10,12
+      5 with --denominators 3,10
+      5 with --denominators 4,10
+      5 with --denominators 6,10
+      """,
+  )
+}
+
 test "advice on full sheets is one line" {
   expect_advice(
     "{multiplying} --working-denominators 2-36 --seed 5",

@@ -1,12 +1,12 @@
 // The questions that mistakes rule out, and the key's reminders of those that are ignored.
 import server/scenarios { run_command }
-import /src/main { borrowing, expect_pages, expect_qualifying, refusal, see_advice, with_tool }
+import /src/main { borrowing, expect_golden, expect_qualifying, refusal, see_advice, with_tool }
 import /src/mistakes { Mistake }
 
 with scenarios
 
 test "no question borrows from tenths, even if they're renamed" {
-  expect_pages(
+  expect_golden(
     "make --skills subtract,borrow,mixed,unrelated --focus borrow --denominators 4,10 --working-denominators 20 --max-whole 1 --sheets 1 --seed 1 --key short",
     "no_borrowing_from_tenths",
     warning: "each sheet has 6 questions, not 20. Only 6 questions qualify. {see_advice}",
@@ -57,14 +57,14 @@ test "all the mistakes can be ignored, in any order" {
 }
 
 test "the key names each ignored mistake once, in the listed order" {
-  expect_pages(
+  expect_golden(
     "{borrowing} --denominators 2 --max-whole 1 --sheets 1 --questions 1 --seed 1 --ignore-mistakes wrong_operation,borrowed_and_turned,wholes_ignored,wrong_operation",
     "three_mistakes_named",
   )
 }
 
 test "the key leaves out an ignored mistake that doesn't get the question right" {
-  expect_pages(
+  expect_golden(
     "{borrowing} --denominators 2 --max-whole 2 --sheets 1 --questions 2 --seed 2 --ignore-mistakes borrowed_and_turned,ten_borrowed",
     "one_of_two_mistakes_named",
     warning: "each sheet has 1 question, not 2. Only 1 question qualifies. {see_advice}",
@@ -72,14 +72,14 @@ test "the key leaves out an ignored mistake that doesn't get the question right"
 }
 
 test "only a question that an ignored mistake gets right has a reminder" {
-  expect_pages(
+  expect_golden(
     "make --skills multiply,divide,improper,carry --focus divide --denominators 3 --max-whole 2 --sheets 1 --questions 3 --seed 3 --ignore-mistakes first_flipped",
     "one_reminder_in_three",
   )
 }
 
 test "a mistake that's lucky on several lines is named once" {
-  expect_pages(
+  expect_golden(
     "make --skills multiply,divide,improper,carry --focus divide --denominators 2 --max-whole 1 --sheets 1 --questions 2 --seed 4 --ignore-mistakes wrong_operation",
     "lucky_on_several_lines",
     warning: "each sheet has 1 question, not 2. Only 1 question qualifies. {see_advice}",
@@ -87,15 +87,22 @@ test "a mistake that's lucky on several lines is named once" {
 }
 
 test "the key names wholes_ignored where the answer is the question's fraction" {
-  expect_pages(
+  expect_golden(
     "make --skills multiply,divide,improper,mixed,simplify --focus mixed --denominators 2 --working-denominators 2-10 --max-whole 5 --sheets 1 --seed 5 --ignore-mistakes wholes_ignored --key short",
     "fraction_copied",
   )
 }
 
 test "the key names ten_borrowed where it's right before renaming" {
-  expect_pages(
+  expect_golden(
     "make --skills subtract,borrow,mixed,unrelated --focus borrow --denominators 4,10 --working-denominators 20 --max-whole 1 --sheets 1 --questions 6 --seed 2 --ignore-mistakes ten_borrowed",
     "ten_borrowed_before_renaming",
+  )
+}
+
+test "the key names ten_carried for sums of tenths, and not of fifths" {
+  expect_golden(
+    "make --skills add,carry --focus carry --denominators 5,10 --ignore-mistakes ten_carried --sheets 1 --questions 5 --seed 32",
+    "ten_carried_in_tenths",
   )
 }

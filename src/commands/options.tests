@@ -1,6 +1,6 @@
-// The options that are refused, and the commands that list what can be chosen.
+// The options that are refused, the help, and the lists of what can be chosen.
 import server/scenarios { run_command }
-import /src/main { borrowing, refusal, with_tool }
+import /src/main { borrowing, expect_golden, refusal, with_tool }
 import /src/mistakes { Mistake }
 import /src/skills { Skill }
 
@@ -51,3 +51,10 @@ test "the skills and the mistakes are listed" {
     expect run_command("mistakes").stdout.lines().size == Mistake.all.size
   })
 }
+
+test "each skill and each mistake has its description" {
+  command = each("skills", "mistakes")
+  expect_golden(command, command)
+}
+
+test "the help describes each option" { expect_golden("advise --help", "advise_help") }

@@ -1,7 +1,7 @@
 // The worksheets that `make` prints, and what the teacher is told if they're short or lost.
 import server/scenarios { run_command }
 import /src/main {
-  borrowing, expect_pages, expect_qualifying, multiplying, refusal, see_advice, with_tool,
+  borrowing, expect_golden, expect_qualifying, multiplying, refusal, see_advice, with_tool,
 }
 
 with scenarios
@@ -59,7 +59,7 @@ test "an empty sheet isn't printed" {
 }
 
 test "working denominators are in the key, and never on the worksheet" {
-  expect_pages(
+  expect_golden(
     "make --skills multiply,divide --focus divide --denominators 3,4 --sheets 1 --questions 2 --seed 8 --working-denominators 8,2",
     "working_denominators",
   )
@@ -70,14 +70,14 @@ test "working denominators up to 36 give 67 products" {
 }
 
 test "a worksheet goes on to a new page after twenty questions, and its key runs on" {
-  expect_pages(
+  expect_golden(
     "make --skills subtract,related --focus related --sheets 1 --questions 30 --seed 6 --ignore-mistakes renamed_by_adding --key short",
     "one_sheet_of_two_pages",
   )
 }
 
 test "every page of every worksheet comes before the keys" {
-  expect_pages(
+  expect_golden(
     "{borrowing} --sheets 2 --questions 41 --seed 8 --key short",
     "two_sheets_of_three_pages",
   )
