@@ -1,4 +1,6 @@
 // Generates every question that's worth trying for a lesson, each of them once.
+part promises/candidates
+
 import ./lesson { Lesson }
 import ./numbers { Calculation, Number, Operation, Question }
 import ./skills { Skill }
@@ -22,17 +24,6 @@ pub spec fn is_candidate(question: Calculation, max_whole: Int) -> Bool {
     and not (operation == :add and is_own_answer)
     and (operation is :add | :subtract or is_in_tables)
     and (operation != :divide or right.bottom <= 12)
-}
-
-// No skill covers long multiplication, so no line of a key may multiply a top past the times
-// tables.
-pub proof fn times_tables_are_enough(working: Working, max_whole: Int) {
-  require is_candidate(working.question, max_whole)
-  claim every line in working.calculations() {
-    if line.operation == :multiply {
-      of_number(line.left).top <= 12 and of_number(line.right).top <= 12
-    }
-  }
 }
 
 // A sum or a product comes in only one of its two orders, since the other would be a repeat.
