@@ -1,5 +1,5 @@
 // Generates every question that's worth trying for a lesson, each of them once.
-part promises/candidates
+part promises/candidates, proofs/candidates
 
 import ./lesson { Lesson }
 import ./numbers { Calculation, Number, Operation, Question }
@@ -126,14 +126,6 @@ pub fn starting_with(opening: Opening, lesson: Lesson) -> List<Question> {
   }
 
   questions
-}
-
-proof fn nothing_wanted_is_skipped(question: Question, lesson: Lesson, largest: Int) {
-  require is_wanted(question, lesson), largest >= 1
-  require every bottom in lesson.denominators { bottom <= largest }
-  require every bottom in lesson.working_denominators { bottom <= largest }
-  claim least_bottom(without_wholes(question)) <= largest
-  claim is_written_naturally(without_wholes(question))
 }
 
 pub table skill_of(operation: Operation) -> Skill {

@@ -1,5 +1,7 @@
 // How many questions qualify, and how long that lets the sheets be, for claims. `make` and `advise`
 // search in different ways, and each is proved against this.
+part proofs/counting
+
 import ./difficulty
 import ./lesson { Lesson }
 import ./pool { all_differ, could_set, has_question }
@@ -41,20 +43,5 @@ pub spec fn is_length(length: Int, lesson: Lesson, sheet_count: Int, wanted: Int
   opaque
   any counts: List<Int> {
     are_counts(counts, lesson) and length == min(places(counts, sheet_count), wanted)
-  }
-}
-
-pub proof fn widening_loses_nothing(lesson: Lesson, wider: Lesson, working: Working) {
-  require lesson.is_within(wider)
-  claim if could_set(lesson, working) { could_set(wider, working) }
-}
-
-// It doesn't matter what order the teacher names things in.
-pub proof fn same_choices_count_the_same(counts: [Int], one: Lesson, other: Lesson) {
-  require one.is_within(other), other.is_within(one), are_counts(counts, one)
-  claim are_counts(counts, other)
-
-  prove every working: Working { could_set(one, working) == could_set(other, working) } by {
-    widening_loses_nothing(one, other, working)
   }
 }

@@ -1,4 +1,6 @@
 // How hard a question is: the effort of its skills, and the size of the numbers in its fractions.
+part proofs/difficulty
+
 import ./numbers { Calculation }
 import ./skills { Skill }
 import ./values
@@ -47,12 +49,4 @@ spec fn largest_in(question: Calculation) -> Int {
   } else {
     max(answer.top, answer.bottom)
   }
-}
-
-pub proof fn repeats_are_equally_hard(a: Working, b: Working) {
-  require a.question.repeats(b.question)
-  claim of(a) == of(b)
-
-  skills.repeats_take_the_same_skills(a.question, b.question)
-  if a.question != b.question { values.turning_keeps_answer(a.question) }
 }

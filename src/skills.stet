@@ -1,4 +1,6 @@
 // The skills that a class may have learned. Effort is what a skill adds to a question's difficulty.
+part proofs/skills
+
 import ./numbers { Calculation }
 import ./values
 
@@ -39,11 +41,4 @@ pub spec fn calls_for(question: Calculation, skill: Skill) -> Bool {
     :improper => scales and (left.whole > 0 or right.whole > 0)
     :simplify => 1 < values.lowest_bottom(value) < value.bottom
   }
-}
-
-pub proof fn repeats_take_the_same_skills(a: Calculation, b: Calculation) {
-  require a.repeats(b)
-  claim every skill: Skill { calls_for(a, skill) == calls_for(b, skill) }
-
-  if a != b { values.turning_keeps_answer(a) }
 }

@@ -1,4 +1,6 @@
 // What a written number or line is worth, for claims. The program's own arithmetic uses none of it.
+part proofs/values
+
 import ./factors { greatest_common_factor, lowest_common_multiple }
 import ./numbers { Calculation, Line, Number }
 
@@ -47,26 +49,4 @@ pub spec fn lowest_bottom(value: Value) -> Int {
 // A division by zero equals nothing.
 pub spec fn equal(a: Value, b: Value) -> Bool {
   a.bottom != 0 and b.bottom != 0 and a.top * b.bottom == b.top * a.bottom
-}
-
-pub proof fn equal_is_transitive(a: Value, b: Value, c: Value) {
-  require equal(a, b), equal(b, c)
-  claim equal(a, c)
-}
-
-// Writing a calculation's numbers in other ways doesn't change its value.
-pub proof fn rewriting_keeps_value(before: Calculation, after: Calculation) {
-  require before.operation == after.operation
-  require if before.operation == :divide { of_number(before.right).top > 0 }
-  require equal(of_number(after.left), of_number(before.left))
-  require equal(of_number(after.right), of_number(before.right))
-  claim equal(of_calculation(after), of_calculation(before))
-}
-
-pub proof fn turning_keeps_answer(question: Calculation) {
-  require question.operation is :add | :multiply
-  claim of_calculation(question.turned()) == of_calculation(question)
-  claim unsimplified(question.turned()) == unsimplified(question)
-
-  factors.lowest_common_multiple_is_symmetric(question.left.bottom, question.right.bottom)
 }
