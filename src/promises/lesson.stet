@@ -54,7 +54,9 @@ pub proof fn no_fluke_goes_unnamed(lesson: Lesson, working: Working, named: [Mis
     named.has(:ten_borrowed)
   }
 
-  luck.known_flukes_are_caught(working.question)
+  if working.question.operation == :subtract and is_short_of_tenths {
+    luck.borrowing_for_tenths_is_caught(working.question)
+  }
 }
 
 // What a teacher would least want to find on a sheet, in terms of the question's own numbers.

@@ -68,24 +68,85 @@ proof fn turning_keeps_luck(mistake: Mistake, question: Calculation) {
   }
 }
 
+proof fn renaming_keeps_the_gap(question: Question) {
+  spec (left, right) = (question.left, question.right)
+  spec common = unsimplified(question).bottom
+  spec (first, second) = (left.top * (common / left.bottom), right.top * (common / right.bottom))
+
+  require question.operation == :subtract
+
+  claim (first - second) * (left.bottom * right.bottom) == gap(question) * common
+  claim unsimplified(question).top == (left.whole - right.whole) * common + first - second
+  claim equal(unsimplified(question), of_calculation(question))
+
+  prove first * left.bottom == left.top * common and second * right.bottom == right.top * common
+}
+
+proof fn equal_wholes_cancel(question: Question) {
+  require question.operation == :subtract
+  require question.left.whole == question.right.whole, question.left.whole > 0
+  claim answers(:wholes_ignored, question).has(unsimplified(question))
+  claim equal(unsimplified(question), of_calculation(question))
+
+  renaming_keeps_the_gap(question)
+  prove answers(:wholes_ignored, question)[0] == unsimplified(question)
+}
+
+proof fn a_half_is_the_same_turned(question: Question) {
+  spec (left, right) = (question.left, question.right)
+
+  require question.operation == :subtract, -2 * gap(question) == left.bottom * right.bottom
+
+  claim answers(:borrowed_and_turned, question).has(unsimplified(question))
+  claim equal(unsimplified(question), of_calculation(question))
+
+  renaming_keeps_the_gap(question)
+  spec common = unsimplified(question).bottom
+  prove 2 * (right.top * (common / right.bottom) - left.top * (common / left.bottom)) == common
+  prove answers(:borrowed_and_turned, question)[0] == unsimplified(question)
+}
+
 proof fn ten_tenths_are_a_whole(question: Question) {
   spec (left, right) = (question.left, question.right)
 
-  require question.operation == :subtract, left.bottom == 10
-  require left.top * right.bottom < right.top * 10
+  require question.operation == :subtract, left.bottom == 10, gap(question) < 0
 
-  claim gets_right(:ten_borrowed, question)
+  claim answers(:ten_borrowed, question).has(unsimplified(question))
+  claim equal(unsimplified(question), of_calculation(question))
 
+  renaming_keeps_the_gap(question)
   spec common = unsimplified(question).bottom
   spec (first, second) = (left.top * (common / 10), right.top * (common / right.bottom))
-  spec answer = Value { top: (left.whole - right.whole) * common + first - second, bottom: common }
-  prove first * 10 == left.top * common and second * right.bottom == right.top * common
   prove first < second
 
   // Once they're renamed, the ten tenths are just the whole that the key borrows.
   prove (left.top + 10) * (common / 10) == first + common
-  prove answers(:ten_borrowed, question).has(answer)
-  prove equal(answer, of_calculation(question))
+}
+
+proof fn a_whole_is_left_unless_lucky(working: Working) {
+  spec (left, right) = (working.question.left, working.question.right)
+
+  require not gets_a_line_right(:wholes_ignored, working)
+  require working.question.operation == :subtract, right.whole > 0
+
+  claim of_number(working.answer).top >= working.answer.bottom
+
+  if left.whole == right.whole { equal_wholes_are_caught(working.question) }
+  prove left.whole != right.whole
+  if working.needs(:borrow) {
+    prove every step in working.steps {
+      if step.skill == :borrow { left.whole - 1 != right.whole }
+    } by {
+      if step.skill == :borrow
+          and step.line is :calculation(line)
+          and line.left.whole == line.right.whole {
+        equal_wholes_are_lucky(line)
+      }
+    }
+  }
+
+  spec value = of_calculation(working.question)
+  prove value.top >= value.bottom
 }
 
 proof fn equal_wholes_are_lucky(line: Calculation) {
