@@ -1,7 +1,7 @@
 // Generates every question that's worth trying for a lesson, each of them once.
 part promises/candidates, proofs/candidates
 
-import ./lesson { Lesson }
+import ./lesson { Lesson, denominators_go_by_the_question }
 import ./numbers { Calculation, Number, Operation, Question }
 import ./skills { Skill }
 import ./values { of_number }
@@ -31,6 +31,11 @@ pub fn is_in_order(question: Calculation) -> Bool {
   Calculation { left, operation, right } = question
   operation is :subtract | :divide
     or (left.bottom, left.top, left.whole) <= (right.bottom, right.top, right.whole)
+}
+
+// The order that the search has this question in.
+pub spec fn in_order(question: Calculation) -> Calculation {
+  if is_in_order(question) { question } else { question.turned() }
 }
 
 // Whether the search has to find this question.

@@ -4,11 +4,11 @@ part proofs/counting
 
 import ./difficulty
 import ./lesson { Lesson }
-import ./pool { all_differ, could_set, has_question }
+import ./repeats { all_differ, has_question }
 import ./working { Working }
 
 pub spec fn is_at(score: Int, lesson: Lesson, working: Working) -> Bool {
-  could_set(lesson, working) and difficulty.of(working) == score
+  lesson.qualifies(working) and difficulty.of(working) == score
 }
 
 // No more than `count` different questions qualify at this difficulty, and no fewer do.

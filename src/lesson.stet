@@ -1,6 +1,7 @@
 // What the teacher chose, and which questions qualify for it.
 part promises/lesson, proofs/lesson
 
+import ./candidates { is_candidate }
 import ./luck
 import ./mistakes { Mistake }
 import ./numbers { Calculation, Line, Number }
@@ -21,8 +22,9 @@ pub data Lesson {
   working_denominators: Set<Int> = Set(),  // These are allowed too, but only after the question.
 }
 
+// Whether a candidate qualifies. The search has already kept to the rules for those.
 pub fn Lesson.admits(self, working: Working) -> Bool {
-  claim result == @qualifies(working)
+  claim result == @is_fair(working)
 
   practices(working, @focus)
     and Skill.all.all(skill => @skills.has(skill) or not working.needs(skill))
@@ -74,7 +76,14 @@ pub spec fn Lesson.is_within(self, wider: Lesson) -> Bool {
     })
 }
 
+// Whether the question may be on a sheet for this lesson, as README.md and the messages mean it.
 pub spec fn Lesson.qualifies(self, working: Working) -> Bool {
+  opaque
+  @is_fair(working) and is_candidate(working.question, @max_whole)
+}
+
+// The part of qualifying that goes by the working. `--max-whole` is among the rules for candidates.
+pub spec fn Lesson.is_fair(self, working: Working) -> Bool {
   @keeps_to_skills(working) and @keeps_to_denominators(working) and @catches_mistakes(working)
 }
 

@@ -6,7 +6,8 @@ import ./counting { are_counts, is_length, places }
 import ./difficulty
 import ./lesson { Lesson }
 import ./numbers { Calculation }
-import ./pool { Pool, all_differ, could_set, has_question, level_has_its_count, row_fits_level }
+import ./pool { Pool, level_has_its_count, row_fits_level }
+import ./repeats { all_differ, has_question }
 import ./working { Working }
 
 pub type Count = Int where it >= 1, "has to be at least 1"
@@ -37,7 +38,7 @@ spec fn is_dealt(sheets: [List<Working>], question: Calculation) -> Bool {
 
 spec fn follows(sheet: [Working], lesson: Lesson, difficulties: [Int]) -> Bool {
   sheet.size == difficulties.size and every at, working in sheet {
-    could_set(lesson, working) and difficulty.of(working) == difficulties[at]
+    lesson.qualifies(working) and difficulty.of(working) == difficulties[at]
   }
 }
 
@@ -49,7 +50,7 @@ spec fn could_add(
   lesson: Lesson,
 ) -> Bool {
   row.size == sheet_count and all_differ(row) and every working in row {
-    could_set(lesson, working)
+    lesson.qualifies(working)
       and not is_dealt(sheets, working.question)
       and difficulty.of(working) == difficulty.of(row[0])
   }

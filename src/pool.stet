@@ -2,12 +2,12 @@
 part proofs/pool
 
 import random { Rng }
-import ./candidates { is_candidate, is_in_order, is_wanted, opening_of }
+import ./candidates { in_order, is_candidate, is_in_order, nothing_is_overlooked, opening_of }
 import ./counting { is_count, is_sample, misses_none }
 import ./difficulty
-import ./lesson { Lesson, denominators_go_by_the_question, repeats_qualify_together }
+import ./lesson { Lesson, repeats_are_alike }
 import ./numbers { Calculation, Question }
-import ./values
+import ./repeats { all_differ, has_question }
 import ./working { Working }
 
 // `found` counts all that qualify at one difficulty, and `kept` is a fair sample of them.
@@ -18,15 +18,9 @@ type Level { found: Size = 0, kept: List<Working> = [] }
 pub type Pool { pub readonly lesson: Lesson, levels: List<Level> }
   claim every score, level in @levels {
     every working in level.kept {
-      could_set(@lesson, working) and difficulty.of(working) == score
+      @lesson.qualifies(working) and difficulty.of(working) == score
     }
   }
-
-// Whether the question may be on a sheet for this lesson.
-pub spec fn could_set(lesson: Lesson, working: Working) -> Bool {
-  opaque
-  lesson.qualifies(working) and is_candidate(working.question, lesson.max_whole)
-}
 
 // The questions of this difficulty that are left to draw.
 pub spec fn Pool.left(self, score: Int) -> [Working] {
@@ -42,26 +36,11 @@ pub spec fn Pool.covers(self, working: Working, keep: Int) -> Bool {
   @holds(working.question) or @left(difficulty.of(working)).size >= keep
 }
 
-pub spec fn all_differ(workings: [Working]) -> Bool {
-  every at, working in workings {
-    every earlier in 0..at { not workings[earlier].question.repeats(working.question) }
-  }
-}
-
-pub spec fn has_question(workings: [Working], question: Calculation) -> Bool {
-  any working in workings { working.question.repeats(question) }
-}
-
-// The order that the search has this question in.
-pub spec fn in_order(question: Calculation) -> Calculation {
-  if is_in_order(question) { question } else { question.turned() }
-}
-
 // Tries every candidate, so that a sheet is never short while a question is left to be found.
 pub fn Pool.gather(lesson: Lesson, keep_per_level: Int, edit rng: Rng) -> Pool {
   claim identical(result.lesson, lesson)
   claim every working: Working {
-    if could_set(lesson, working) { result.covers(working, keep_per_level) }
+    if lesson.qualifies(working) { result.covers(working, keep_per_level) }
   }
 
   proof nothing_is_overlooked(lesson)
@@ -76,7 +55,7 @@ pub fn Pool.gather(lesson: Lesson, keep_per_level: Int, edit rng: Rng) -> Pool {
     }
 
     invariant every working: Working {
-      if could_set(lesson, working)
+      if lesson.qualifies(working)
           and openings[..done].has(opening_of(in_order(working.question))) {
         pool.covers(working, keep_per_level)
       }
@@ -103,7 +82,7 @@ fn Pool.offer_all(edit self, questions: [Question], keep: Int, edit rng: Rng) {
 
   claim every working: Working {
     if (old self).covers(working, keep)
-        or (could_set(@lesson, working)
+        or (@lesson.qualifies(working)
           and questions.any(offered => offered == in_order(working.question))) {
       @covers(working, keep)
     }
@@ -112,7 +91,7 @@ fn Pool.offer_all(edit self, questions: [Question], keep: Int, edit rng: Rng) {
   for done, question in questions {
     invariant every working: Working {
       if (old self).covers(working, keep)
-          or (could_set(@lesson, working)
+          or (@lesson.qualifies(working)
             and questions[..done].any(offered => offered == in_order(working.question))) {
         @covers(working, keep)
       }
@@ -150,7 +129,7 @@ fn Pool.offer(edit self, take working: Working, keep: Int, edit rng: Rng) {
 
   claim every other: Working {
     if (old self).covers(other, keep)
-        or (could_set(@lesson, other) and working.question.repeats(other.question)) {
+        or (@lesson.qualifies(other) and working.question.repeats(other.question)) {
       @covers(other, keep)
     }
   }
@@ -200,7 +179,7 @@ pub fn Pool.draw(edit self, score: Int) -> Working? {
   }
 
   claim if result is some(working) {
-    could_set(@lesson, working) and difficulty.of(working) == score
+    @lesson.qualifies(working) and difficulty.of(working) == score
   }
 
   claim every question: Calculation {

@@ -1,13 +1,15 @@
 // Counts the questions that would qualify for many wider lessons, with just one search.
 part proofs/survey
 
-import ./candidates { is_candidate, is_in_order, is_wanted, opening_of }
+import ./candidates {
+  in_order, is_candidate, is_in_order, is_wanted, nothing_is_overlooked, opening_of,
+}
 import ./counting { are_counts, is_at, is_count, is_sample, misses_none, widening_loses_nothing }
 import ./difficulty
-import ./lesson { Lesson, practices }
+import ./lesson { Lesson, practices, repeats_are_alike }
 import ./mistakes { Mistake }
 import ./numbers { Question }
-import ./pool { could_set, has_question, in_order, nothing_is_overlooked, repeats_are_alike }
+import ./repeats { has_question }
 import ./skills { Skill }
 import ./working { Working }
 
@@ -25,7 +27,7 @@ const every_mistake: Set<Mistake> = Set.of(Mistake.all)
 fn lack_of(working: Working, lesson: Lesson) -> Lack {
   proved require is_candidate(working.question, 9), practices(working, lesson.focus)
   claim every wider: Lesson {
-    if lesson.is_within(wider) { result.is_met_by(wider) == could_set(wider, working) }
+    if lesson.is_within(wider) { result.is_met_by(wider) == wider.qualifies(working) }
   }
 
   (left, right) = (working.question.left, working.question.right)

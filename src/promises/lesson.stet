@@ -7,12 +7,12 @@ pub proof fn ignoring_only_excuses_luck(strict: Lesson, lenient: Lesson, working
   require identical(lenient, Lesson { ..strict, ignored: lenient.ignored })
   require every mistake in strict.ignored { lenient.ignored.has(mistake) }
 
-  claim if strict.qualifies(working) { lenient.qualifies(working) }
-  claim if lenient.qualifies(working) {
+  claim if strict.is_fair(working) { lenient.is_fair(working) }
+  claim if lenient.is_fair(working) {
     strict.keeps_to_skills(working) and strict.keeps_to_denominators(working)
   }
 
-  claim if lenient.qualifies(working) and not strict.qualifies(working) {
+  claim if lenient.is_fair(working) and not strict.is_fair(working) {
     any mistake in lenient.ignored {
       not strict.ignored.has(mistake) and luck.gets_a_line_right(mistake, working)
     }
@@ -21,7 +21,7 @@ pub proof fn ignoring_only_excuses_luck(strict: Lesson, lenient: Lesson, working
 
 // A working denominator is never on a worksheet, and a key has none that the teacher didn't name.
 pub proof fn no_denominator_is_a_surprise(lesson: Lesson, working: Working) {
-  require lesson.qualifies(working)
+  require lesson.is_fair(working)
 
   claim every number in [working.question.left, working.question.right] {
     number.bottom == 1 or lesson.denominators.has(number.bottom)
@@ -41,7 +41,7 @@ pub proof fn no_denominator_is_a_surprise(lesson: Lesson, working: Working) {
 // A teacher who reads the working only where the key says to passes no listed mistake, and is never
 // sent to look for one that would show in the answer.
 pub proof fn no_fluke_goes_unnamed(lesson: Lesson, working: Working, named: [Mistake]) {
-  require lesson.qualifies(working), luck.are_flukes(named, working, lesson.ignored)
+  require lesson.is_fair(working), luck.are_flukes(named, working, lesson.ignored)
 
   claim every mistake: Mistake {
     named.has(mistake) == luck.gets_a_line_right(mistake, working)
@@ -61,7 +61,7 @@ pub proof fn no_fluke_goes_unnamed(lesson: Lesson, working: Working, named: [Mis
 
 // What a teacher would least want to find on a sheet, in terms of the question's own numbers.
 pub proof fn no_child_is_ambushed(lesson: Lesson, working: Working) {
-  require lesson.qualifies(working)
+  require lesson.is_fair(working)
 
   spec left = working.question.left
   spec right = working.question.right

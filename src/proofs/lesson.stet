@@ -1,6 +1,8 @@
 // The lemmas about what a lesson lets in.
 part of lesson
 
+import ../difficulty
+
 pub proof fn denominators_go_by_the_question(lesson: Lesson, working: Working) {
   claim lesson.keeps_to_denominators(working) == lesson.has_denominators_for(working.question)
 
@@ -42,13 +44,28 @@ pub proof fn denominators_go_by_the_question(lesson: Lesson, working: Working) {
 }
 
 // So it's enough to try a sum or a product in one of its orders.
-pub proof fn repeats_qualify_together(lesson: Lesson, a: Working, b: Working) {
+proof fn repeats_are_equally_fair(lesson: Lesson, a: Working, b: Working) {
   require a.question.repeats(b.question)
-  claim lesson.qualifies(a) == lesson.qualifies(b)
+  claim lesson.is_fair(a) == lesson.is_fair(b)
 
   skills.repeats_take_the_same_skills(a.question, b.question)
   luck.repeats_have_the_same_luck(a, b)
   denominators_go_by_the_question(lesson, a)
   denominators_go_by_the_question(lesson, b)
   if a.question != b.question { values.turning_keeps_answer(a.question) }
+}
+
+pub proof fn repeats_are_alike(lesson: Lesson) {
+  claim every one: Working {
+    every other: Working {
+      if one.question.repeats(other.question) {
+        lesson.is_fair(one) == lesson.is_fair(other) and difficulty.of(one) == difficulty.of(other)
+      }
+    }
+  } by {
+    if one.question.repeats(other.question) {
+      repeats_are_equally_fair(lesson, one, other)
+      difficulty.repeats_are_equally_hard(one, other)
+    }
+  }
 }

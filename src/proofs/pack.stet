@@ -3,7 +3,7 @@ part of pack
 
 proof fn no_row_is_left(pool: Pool, sheets: [List<Working>], sheet_count: Count, row: [Working]) {
   require every working: Working {
-    if could_set(pool.lesson, working) {
+    if pool.lesson.qualifies(working) {
       pool.holds(working.question) or is_dealt(sheets, working.question)
     }
   }
@@ -26,7 +26,7 @@ proof fn plan_fills_every_place(
 ) {
   require are_counts(counts, pool.lesson), keep == min(sheet_count * wanted, Int.max_value())
   require every working: Working {
-    if could_set(pool.lesson, working) { pool.covers(working, keep) }
+    if pool.lesson.qualifies(working) { pool.covers(working, keep) }
   }
 
   require difficulties.size <= wanted

@@ -14,9 +14,9 @@ proof fn wider_search_counts(tried: [Working], widest: Lesson, lesson: Lesson, s
   spec found = tried.filter(working => is_at(score, lesson, working))
   repeats_are_alike(lesson)
   prove every working: Working {
-    if could_set(lesson, working) { has_question(tried, working.question) }
+    if lesson.qualifies(working) { has_question(tried, working.question) }
   } by {
-    if could_set(lesson, working) {
+    if lesson.qualifies(working) {
       widening_loses_nothing(lesson, widest, working)
       is_tried(tried, widest, working)
     }
@@ -49,7 +49,7 @@ proof fn sample_is_no_larger(sample: [Working], all: [Working], lesson: Lesson, 
 }
 
 proof fn is_tried(tried: [Working], widest: Lesson, working: Working) {
-  require could_set(widest, working)
+  require widest.qualifies(working)
   require every question: Question {
     if is_wanted(question, widest) { tried.any(other => other.question == question) }
   }
