@@ -59,7 +59,7 @@ spec fn shows(
       worksheet.size == sheet.size and key.size == sheet.size and every at, working in sheet {
         worksheet[at] == working.question
           and (if style == :short { answers(key[at], working) } else { solves(key[at], working) })
-          and luck.are_flukes(key[at].to_check_for, working, ignored)
+          and luck.are_lucky_but_ignored(key[at].to_check_for, working, ignored)
       }
     }
 }

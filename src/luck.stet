@@ -16,7 +16,11 @@ pub spec fn gets_a_line_right(mistake: Mistake, working: Working) -> Bool {
 }
 
 // Whether these are just the ignored mistakes that get it right, each once and in the listed order.
-pub spec fn are_flukes(named: [Mistake], working: Working, ignored: Set<Mistake>) -> Bool {
+pub spec fn are_lucky_but_ignored(
+  named: [Mistake],
+  working: Working,
+  ignored: Set<Mistake>,
+) -> Bool {
   (every mistake: Mistake {
     named.has(mistake) == (ignored.has(mistake) and gets_a_line_right(mistake, working))
   }) and every at in 1..named.size { Int(named[at - 1]) < Int(named[at]) }

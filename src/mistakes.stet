@@ -1,4 +1,5 @@
 // The mistaken methods, and the answers that they give. Each is one slip, with the rest done right.
+// A mistake is lucky where it gets a question right.
 import ./luck
 import ./numbers { Bottom, Calculation, Number, Operation }
 import ./values { Value, of_number }
@@ -208,9 +209,18 @@ pub fn is_lucky(working: Working, ignored: Set<Mistake>) -> Bool {
   })
 }
 
+// Every mistake that leads to the answer, on any line.
+pub fn lucky_in(working: Working) -> List<Mistake> {
+  claim every mistake: Mistake {
+    result.has(mistake) == luck.gets_a_line_right(mistake, working)
+  }
+
+  Mistake.all.filter(mistake => mistake.is_lucky_in(working))
+}
+
 // The ignored mistakes that lead to the answer, on any line, in the order that they're listed.
 pub fn to_check_for(working: Working, ignored: Set<Mistake>) -> List<Mistake> {
-  claim luck.are_flukes(result, working, ignored)
+  claim luck.are_lucky_but_ignored(result, working, ignored)
 
   var found = List<Mistake>()
   for done, mistake in Mistake.all {

@@ -22,8 +22,6 @@ data Lack {
   lucky: List<Mistake>,
 }
 
-const every_mistake: Set<Mistake> = Set.of(Mistake.all)
-
 fn lack_of(working: Working, lesson: Lesson) -> Lack {
   proved require is_candidate(working.question, 9), practices(working, lesson.focus)
   claim every wider: Lesson {
@@ -40,11 +38,7 @@ fn lack_of(working: Working, lesson: Lesson) -> Lack {
     max_whole: max(max(left.whole, right.whole), lesson.max_whole),
 
     // Few questions are lucky, and it's quicker to find that out than to name the mistakes.
-    lucky: if mistakes.is_lucky(working, lesson.ignored) {
-      mistakes.to_check_for(working, every_mistake)
-    } else {
-      []
-    },
+    lucky: if mistakes.is_lucky(working, lesson.ignored) { mistakes.lucky_in(working) } else { [] },
   }
 
   prove every wider: Lesson {

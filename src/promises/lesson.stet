@@ -40,8 +40,8 @@ pub proof fn no_denominator_is_a_surprise(lesson: Lesson, working: Working) {
 
 // A teacher who reads the working only where the key says to passes no listed mistake, and is never
 // sent to look for one that would show in the answer.
-pub proof fn no_fluke_goes_unnamed(lesson: Lesson, working: Working, named: [Mistake]) {
-  require lesson.is_fair(working), luck.are_flukes(named, working, lesson.ignored)
+pub proof fn no_lucky_mistake_goes_unnamed(lesson: Lesson, working: Working, named: [Mistake]) {
+  require lesson.is_fair(working), luck.are_lucky_but_ignored(named, working, lesson.ignored)
 
   claim every mistake: Mistake {
     named.has(mistake) == luck.gets_a_line_right(mistake, working)
