@@ -11,7 +11,7 @@ import ./advice { Advice, Request }
 import ./checked { Checked, Disagreement }
 import ./counting { is_length }
 import ./mistakes { Mistake }
-import ./options { Command, Make }
+import ./options { Command, Options }
 import ./pack { Pack }
 import ./pages
 import ./python { Python }
@@ -31,7 +31,7 @@ fn main() -> u8 {
   }
 }
 
-fn make(options: Make) -> u8 {
+fn make(options: Options) -> u8 {
   claim before io.write_stdout(bytes) {
     any Checked.of(_, _, _, _) returned checked { bytes == checked.text.bytes }
   }
@@ -108,7 +108,7 @@ fn report_failed_check(error: glue.LibraryError) -> u8 {
   report(3, "nothing was printed, since Python's check failed: {error.message}")
 }
 
-spec fn is_as_asked(pack: Pack, options: Make) -> Bool {
+spec fn is_as_asked(pack: Pack, options: Options) -> Bool {
   options.asks_for(pack.lesson)
     and pack.sheets.size == options.sheets
     and pack.difficulties.size <= options.questions
@@ -123,7 +123,7 @@ fn shortage(qualifying: Int, sheets: Int) -> Text {
   "{found}, and the {sheets} sheets have to match without sharing any. {next}"
 }
 
-fn advise(options: Make) -> u8 {
+fn advise(options: Options) -> u8 {
   claim before Advice.of(asked) {
     options.asks_for(asked.lesson)
       and asked.sheets == options.sheets

@@ -8,15 +8,15 @@ import ./skills { Skill }
 
 // Prints fraction worksheets that need only the skills a class has learned, with worked answers.
 pub type Command =
-  | make(Make)  // print worksheets and their answer keys
+  | make(Options)  // print worksheets and their answer keys
   // list the changes that would make short sheets longer. --seed and --key have no effect
-  | advise(Make)
+  | advise(Options)
   | skills    // list the skills
   | mistakes  // list the mistaken methods, which get no question right unless they're ignored
 
 pub Command is cli.Cli
 
-pub data Make {
+pub data Options {
   skills: Skills,         // the skills that the class has learned, as in subtract,borrow
   focus: Skill,           // the skill that every question practices
   questions: Count = 20,  // on each worksheet
@@ -33,7 +33,7 @@ pub data Make {
   key: KeyStyle = :worked,
 } where skills.list.has(focus), "--focus has to be one of --skills"
 
-pub Make is cli.Cli {
+pub Options is cli.Cli {
   skills as "--skills LIST",
   focus as "--focus SKILL",
   denominators as "--denominators LIST",
@@ -42,7 +42,7 @@ pub Make is cli.Cli {
   key as "--key STYLE"
 }
 
-pub spec fn Make.asks_for(self, lesson: Lesson) -> Bool {
+pub spec fn Options.asks_for(self, lesson: Lesson) -> Bool {
   lesson.focus == @focus
     and lesson.max_whole == @max_whole
     and (every skill: Skill { lesson.skills.has(skill) == @skills.list.has(skill) })
@@ -58,7 +58,7 @@ pub spec fn Make.asks_for(self, lesson: Lesson) -> Bool {
     })
 }
 
-pub fn Make.lesson(self) -> Lesson {
+pub fn Options.lesson(self) -> Lesson {
   claim @asks_for(result)
 
   Lesson {
