@@ -81,46 +81,30 @@ fn make(options: Options) -> u8 {
     options.asks_for(lesson) and sheets == options.sheets and wanted == options.questions
   }
 
-  python = Python.new() catch e { return report_failed_check(e) }
+  python = Python.new() catch e { return report(3, wording.of_failed_check(e)) }
   seed = options.seed else (1 + Random.below(99_999))
   pack = Pack.make(options.lesson(), options.sheets, options.questions, seed) catch e {
-    return report(1, "nothing was printed. {shortage(e.qualifying, options.sheets)}")
+    return report(1, wording.of_no_sheets(e.qualifying, options.sheets))
   }
 
   checked = Checked.of(pack, seed, options.key, python) catch e {
     return match e {
-      Disagreement(found) => report(3, "nothing was printed, since Python found that {found.fault}")
-      glue.LibraryError(error) => report_failed_check(error)
+      Disagreement(found) => report(3, wording.of_disagreement(found))
+      glue.LibraryError(error) => report(3, wording.of_failed_check(error))
     }
   }
 
-  length = pack.difficulties.size
-  if length < options.questions {
-    warn(
-      "each sheet has {length.with_noun("question", "questions")}, not {options.questions}. {shortage(pack.qualifying, options.sheets)}"
-    )
+  if pack.difficulties.size < options.questions {
+    warn(wording.of_short_sheets(pack, options.questions))
   }
 
   print(checked.text)
-}
-
-fn report_failed_check(error: glue.LibraryError) -> u8 {
-  report(3, "nothing was printed, since Python's check failed: {error.message}")
 }
 
 spec fn is_as_asked(pack: Pack, options: Options) -> Bool {
   options.asks_for(pack.lesson)
     and pack.sheets.size == options.sheets
     and pack.difficulties.size <= options.questions
-}
-
-fn shortage(qualifying: Int, sheets: Int) -> Text {
-  next = "Run `worksheets advise` with the same options to see what would help."
-  if qualifying == 0 { return "No question qualifies. {next}" }
-
-  found = "Only {qualifying.with_noun("question qualifies", "questions qualify")}"
-  if sheets == 1 { return "{found}. {next}" }
-  "{found}, and the {sheets} sheets have to match without sharing any. {next}"
 }
 
 fn advise(options: Options) -> u8 {
@@ -138,7 +122,7 @@ fn advise(options: Options) -> u8 {
     questions: options.questions,
   }
 
-  print(wording.of(Advice.of(request), request))
+  print(wording.of_advice(Advice.of(request), request))
 }
 
 fn print_table(entries: [(Str, Str)]) -> u8 {
@@ -146,7 +130,7 @@ fn print_table(entries: [(Str, Str)]) -> u8 {
 }
 
 fn print(text: Str) -> u8 {
-  io.write_stdout(text) catch e { return report(3, "the output is incomplete: {e}") }
+  io.write_stdout(text) catch e { return report(3, wording.of_lost_output(e)) }
   0
 }
 

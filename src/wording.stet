@@ -1,10 +1,43 @@
-// Words the advice, so that each suggested option can go at the end of the teacher's command.
+// Words what the teacher is told: the messages of `make`, and the advice.
+import glue
+import io
 import ./advice { Advice, Change, Request }
+import ./checked { Disagreement }
 import ./mistakes { Mistake }
 import ./options { Mistakes, Skills }
+import ./pack { Pack }
 import ./skills { Skill }
 
-pub fn of(advice: Advice, request: Request) -> Text {
+pub fn of_short_sheets(pack: Pack, wanted: Int) -> Text {
+  length = pack.difficulties.size.with_noun("question", "questions")
+  "each sheet has {length}, not {wanted}. {shortage(pack.qualifying, pack.sheets.size)}"
+}
+
+pub fn of_no_sheets(qualifying: Int, sheets: Int) -> Text {
+  "nothing was printed. {shortage(qualifying, sheets)}"
+}
+
+fn shortage(qualifying: Int, sheets: Int) -> Text {
+  next = "Run `worksheets advise` with the same options to see what would help."
+  if qualifying == 0 { return "No question qualifies. {next}" }
+
+  found = "Only {qualifying.with_noun("question qualifies", "questions qualify")}"
+  if sheets == 1 { return "{found}. {next}" }
+  "{found}, and the {sheets} sheets have to match without sharing any. {next}"
+}
+
+pub fn of_disagreement(found: Disagreement) -> Text {
+  "nothing was printed, since Python found that {found.fault}"
+}
+
+pub fn of_failed_check(error: glue.LibraryError) -> Text {
+  "nothing was printed, since Python's check failed: {error.message}"
+}
+
+pub fn of_lost_output(error: io.Error) -> Text { "the output is incomplete: {error}" }
+
+// Each suggested option can go at the end of the teacher's command.
+pub fn of_advice(advice: Advice, request: Request) -> Text {
   var text = "Questions on each sheet: {advice.length} of {request.questions}\n"
   for suggestion in advice.suggestions {
     text.add("{suggestion.length} with {option_for(suggestion.change, request)}\n")
