@@ -2,11 +2,17 @@
 part proofs/advice
 
 import ./counting { are_counts, is_length, places }
-import ./lesson { Denominator, Lesson, MaxWhole }
+import ./lesson {
+  Denominator, Lesson, MaxWhole, largest_denominator, largest_whole, smallest_denominator,
+}
 import ./mistakes { Mistake }
 import ./pack { Count }
 import ./skills { Skill }
 import ./survey { Survey }
+
+// Advice adds no larger one to `--denominators`. This is advice's own limit, and has nothing to do
+// with the times tables in candidates.stet.
+const largest_added_denominator = 12
 
 // All that the length of the sheets depends on.
 pub data Request { lesson: Lesson, sheets: Count, questions: Count }
@@ -24,7 +30,8 @@ pub fn Request.after(self, change: Change) -> Request {
 
   var changed = self
   match change {
-    :working_up_to(largest) => changed.lesson.working_denominators.extend(numbers_from(2, largest))
+    :working_up_to(largest) =>
+      changed.lesson.working_denominators.extend(denominators_up_to(largest))
     :max_whole(whole) => changed.lesson.max_whole = whole
     :sheets(count) => changed.sheets = count
     :denominator(bottom) => changed.lesson.denominators.add(bottom)
@@ -70,6 +77,7 @@ spec fn Request.gives(self, length: Int, change: Change) -> Bool {
 }
 
 // The changes that advice weighs. Those that change nothing are among them, and never help.
+// The 12 is README.md's, and is spelled out so that a slip in the code's limit fails the proof.
 spec fn Request.weighs(self, change: Change) -> Bool {
   match change {
     :max_whole(whole) => whole >= @lesson.max_whole
@@ -157,30 +165,38 @@ fn with_every_change(lesson: Lesson) -> Lesson {
   Lesson {
     skills: Set.of(Skill.all),
     focus: lesson.focus,
-    denominators: lesson.denominators.union(Set.of(numbers_from(2, 12))),
-    max_whole: 9,
+    denominators: lesson.denominators.union(Set.of(denominators_up_to(largest_added_denominator))),
+    max_whole: largest_whole,
     ignored: Set.of(Mistake.all),
-    working_denominators: lesson.working_denominators.union(Set.of(numbers_from(2, 100))),
+    working_denominators: lesson.working_denominators.union(
+      Set.of(denominators_up_to(largest_denominator))
+    ),
   }
 }
 
 spec fn has_every_change(widest: Lesson, lesson: Lesson) -> Bool {
   lesson.is_within(widest)
-    and widest.max_whole == 9
+    and widest.max_whole == largest_whole
     and (every skill: Skill { widest.skills.has(skill) })
     and (every mistake: Mistake { widest.ignored.has(mistake) })
-    and (every bottom in 2..=12 { widest.denominators.has(bottom) })
-    and (every bottom in 2..=100 { widest.working_denominators.has(bottom) })
+    and (every bottom in smallest_denominator..=largest_added_denominator {
+      widest.denominators.has(bottom)
+    })
+    and (every bottom in smallest_denominator..=largest_denominator {
+      widest.working_denominators.has(bottom)
+    })
 }
 
 spec fn is_for(survey: Survey, request: Request) -> Bool {
   identical(survey.narrowest, request.lesson) and has_every_change(survey.widest, request.lesson)
 }
 
-fn numbers_from(first: Int, last: Int) -> List<Int> {
-  claim every number: Int { result.has(number) == (first <= number <= last) }
+fn denominators_up_to(largest: Denominator) -> List<Int> {
+  claim every bottom: Int {
+    result.has(bottom) == (smallest_denominator <= bottom <= largest)
+  }
 
-  List.filled_by(last - first + 1, at => first + at)
+  List.filled_by(largest - smallest_denominator + 1, at => smallest_denominator + at)
 }
 
 fn best_of_each_rank(request: Request, survey: Survey) -> List<Suggestion> {
@@ -214,25 +230,28 @@ fn best_of_each_rank(request: Request, survey: Survey) -> List<Suggestion> {
 }
 
 fn working_changes() -> List<Change> {
-  claim result.size == 99
-    and every at, change in result { change is :working_up_to(largest) and largest == at + 2 }
+  claim result.size == largest_denominator - smallest_denominator + 1
+    and every at, change in result {
+      change is :working_up_to(largest) and largest == smallest_denominator + at
+    }
+
   claim every largest: Denominator { result.has(:working_up_to(largest)) } by {
-    prove result[largest - 2] == :working_up_to(largest)
+    prove result[largest - smallest_denominator] == :working_up_to(largest)
   }
 
-  List.filled_by(99, at => :working_up_to(at + 2))
+  denominators_up_to(largest_denominator).map(largest => :working_up_to(largest))
 }
 
 fn whole_changes(first: MaxWhole) -> List<Change> {
-  claim result.size == 10 - first
-    and every at, change in result { change is :max_whole(whole) and whole == at + first }
+  claim result.size == largest_whole - first + 1
+    and every at, change in result { change is :max_whole(whole) and whole == first + at }
   claim every whole: MaxWhole {
     if whole >= first { result.has(:max_whole(whole)) }
   } by {
     if whole >= first { prove result[whole - first] == :max_whole(whole) }
   }
 
-  List.filled_by(10 - first, at => :max_whole(at + first))
+  List.filled_by(largest_whole - first + 1, at => :max_whole(first + at))
 }
 
 // The changes that each have a line to themselves.
@@ -244,7 +263,7 @@ fn additions() -> List<Change> {
   claim every change: Change { result.has(change) == is_addition(change) }
 
   var changes = List<Change>()
-  for bottom in 2..13 {
+  for bottom in smallest_denominator..largest_added_denominator + 1 {
     invariant every change: Change {
       changes.has(change) == (is_addition(change) and change.rank() < 100 + bottom)
     }
@@ -272,7 +291,8 @@ fn additions() -> List<Change> {
 }
 
 spec fn is_addition(change: Change) -> Bool {
-  change is :skill(_) | :ignore(_) or (change is :denominator(bottom) and bottom <= 12)
+  change is :skill(_) | :ignore(_)
+    or (change is :denominator(bottom) and bottom <= largest_added_denominator)
 }
 
 // Takes all the changes of one rank, smallest first.

@@ -10,8 +10,14 @@ import ./values { lowest_bottom, of_number, unsimplified }
 import ./working { Working }
 
 // Every candidate is tried, so these limits bound the search. Primary fractions end at hundredths.
-pub type Denominator = Int where 2 <= it <= 100, "has to be from 2 to 100"
-pub type MaxWhole = Int where 1 <= it <= 9, "has to be from 1 to 9"
+pub const smallest_denominator = 2
+pub const largest_denominator = 100
+pub const largest_whole = 9
+
+pub type Denominator = Int
+  where smallest_denominator <= it <= largest_denominator, "has to be from 2 to 100"
+
+pub type MaxWhole = Int where 1 <= it <= largest_whole, "has to be from 1 to 9"
 
 pub data Lesson {
   skills: Set<Skill>,

@@ -6,7 +6,7 @@ import ./candidates {
 }
 import ./counting { are_counts, is_at, is_count, is_sample, misses_none, widening_loses_nothing }
 import ./difficulty
-import ./lesson { Lesson, practices, repeats_are_alike }
+import ./lesson { Lesson, largest_whole, practices, repeats_are_alike }
 import ./mistakes { Mistake }
 import ./numbers { Question }
 import ./repeats { has_question }
@@ -23,7 +23,7 @@ data Lack {
 }
 
 fn lack_of(working: Working, lesson: Lesson) -> Lack {
-  proved require is_candidate(working.question, 9), practices(working, lesson.focus)
+  proved require is_candidate(working.question, largest_whole), practices(working, lesson.focus)
   claim every wider: Lesson {
     if lesson.is_within(wider) { result.is_met_by(wider) == wider.qualifies(working) }
   }
@@ -104,7 +104,7 @@ fn Lack.is_met_by(self, wider: Lesson) -> Bool {
 data Group { lack: Lack, score: Size }
 
 fn group_of(working: Working, narrowest: Lesson) -> Group {
-  proved require is_candidate(working.question, 9), practices(working, narrowest.focus)
+  proved require is_candidate(working.question, largest_whole), practices(working, narrowest.focus)
   claim every lesson: Lesson {
     every score: Int {
       if narrowest.is_within(lesson) {
