@@ -87,15 +87,16 @@ spec fn Request.weighs(self, change: Change) -> Bool {
   }
 }
 
-// The order that ties are listed in. Changes of one rank share a line.
-spec fn Change.rank(self) -> Int {
+// The order that ties are listed in: by the number of the change's kind in README.md's list, and
+// then by what it adds. Changes of one rank share a line.
+spec fn Change.rank(self) -> (Int, Int) {
   match self {
-    :working_up_to(_) => 1
-    :max_whole(_) => 2
-    :sheets(_) => 3
-    :denominator(bottom) => 100 + bottom
-    :skill(skill) => 300 + Int(skill)
-    :ignore(mistake) => 400 + Int(mistake)
+    :working_up_to(_) => (1, 0)
+    :max_whole(_) => (2, 0)
+    :sheets(_) => (3, 0)
+    :denominator(bottom) => (4, bottom)
+    :skill(skill) => (5, Int(skill))
+    :ignore(mistake) => (6, Int(mistake))
   }
 }
 
@@ -210,23 +211,13 @@ fn best_of_each_rank(request: Request, survey: Survey) -> List<Suggestion> {
     if request.weighs(change) { result.any(line => line.change.rank() == change.rank()) }
   }
 
-  var found: List<Suggestion> = [
+  adjustments: List<Suggestion> = [
     best(working_changes(), request, survey),
     best(whole_changes(request.lesson.max_whole), request, survey),
     best_sheets(request, survey),
   ]
 
-  changes = additions()
-  for done, change in changes {
-    invariant found.size == 3 + done
-    invariant every at, line in found {
-      line.change.rank() == if at < 3 { at + 1 } else { changes[at - 3].rank() }
-    }
-
-    found.push(best([change], request, survey))
-  }
-
-  found
+  adjustments + additions().map(change => best([change], request, survey))
 }
 
 fn working_changes() -> List<Change> {
@@ -262,32 +253,9 @@ fn additions() -> List<Change> {
 
   claim every change: Change { result.has(change) == is_addition(change) }
 
-  var changes = List<Change>()
-  for bottom in smallest_denominator..largest_added_denominator + 1 {
-    invariant every change: Change {
-      changes.has(change) == (is_addition(change) and change.rank() < 100 + bottom)
-    }
-
-    changes.push(:denominator(bottom))
-  }
-
-  for done, skill in Skill.all {
-    invariant every change: Change {
-      changes.has(change) == (is_addition(change) and change.rank() < 300 + done)
-    }
-
-    changes.push(:skill(skill))
-  }
-
-  for done, mistake in Mistake.all {
-    invariant every change: Change {
-      changes.has(change) == (is_addition(change) and change.rank() < 400 + done)
-    }
-
-    changes.push(:ignore(mistake))
-  }
-
-  changes
+  denominators_up_to(largest_added_denominator).map(bottom => Change.denominator(bottom))
+    + Skill.all.map(skill => Change.skill(skill))
+    + Mistake.all.map(mistake => Change.ignore(mistake))
 }
 
 spec fn is_addition(change: Change) -> Bool {

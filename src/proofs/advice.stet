@@ -35,7 +35,7 @@ proof fn last_longest_is_best(
   counts_give_length(counts, request, Request { ..request, sheets }, :sheets(sheets))
 
   prove every other: Change {
-    if request.weighs(other) and other.rank() == 3 {
+    if request.weighs(other) and other is :sheets(_) {
       any length: Int {
         request.gives(length, other)
           and (length < longest or (length == longest and other.extent() >= -sheets))
