@@ -62,29 +62,34 @@ fn Mistake.sum_attempts(self, line: Calculation) -> List<Attempt> {
 
   match self {
     :bottoms_combined if two_fractions and operation == :add =>
-      finished(operation, wholes, left.top, right.top, left.bottom + right.bottom)
-    :bottoms_combined if unlike =>
-      finished(operation, wholes, left.top, right.top, (left.bottom - right.bottom).abs())
+      sums_or_differences(operation, wholes, left.top, right.top, left.bottom + right.bottom)
+    :bottoms_combined if unlike => sums_or_differences(
+      operation,
+      wholes,
+      left.top,
+      right.top,
+      (left.bottom - right.bottom).abs(),
+    )
     :bottoms_multiplied if two_fractions =>
-      finished(operation, wholes, left.top, right.top, left.bottom * right.bottom)
-    :tops_unchanged if unlike => finished(operation, wholes, left.top, right.top, bottom)
+      sums_or_differences(operation, wholes, left.top, right.top, left.bottom * right.bottom)
+    :tops_unchanged if unlike => sums_or_differences(operation, wholes, left.top, right.top, bottom)
     :larger_bottom_kept if unlike =>
-      finished(operation, wholes, left.top, right.top, max(left.bottom, right.bottom))
+      sums_or_differences(operation, wholes, left.top, right.top, max(left.bottom, right.bottom))
     :renamed_by_adding if unlike =>
       added_up_to(bottom, line, wholes) + added_up_to(left.bottom * right.bottom, line, wholes)
     :wholes_ignored if left.has_whole() or right.has_whole() =>
-      finished(operation, 0, left_top, right_top, bottom)
-    :smaller_from_larger if borrows => [mixed(wholes, right_top - left_top, bottom)]
-    :borrowed_and_turned if borrows => [mixed(wholes - 1, right_top - left_top, bottom)]
+      sums_or_differences(operation, 0, left_top, right_top, bottom)
+    :smaller_from_larger if borrows => [as_one_fraction(wholes, right_top - left_top, bottom)]
+    :borrowed_and_turned if borrows => [as_one_fraction(wholes - 1, right_top - left_top, bottom)]
     :whole_not_reduced if borrows =>
-      finished(operation, wholes, left_top + bottom, right_top, bottom)
+      sums_or_differences(operation, wholes, left_top + bottom, right_top, bottom)
     :ten_borrowed if borrows => {
-      after_renaming = finished(operation, wholes - 1, left_top + 10, right_top, bottom)
+      after_renaming = sums_or_differences(operation, wholes - 1, left_top + 10, right_top, bottom)
       if not unlike { return after_renaming }
 
       // A ten that's borrowed first is renamed with the rest of the top.
       top = (left.top + 10) * (bottom / left.bottom)
-      after_renaming + finished(operation, wholes - 1, top, right_top, bottom)
+      after_renaming + sums_or_differences(operation, wholes - 1, top, right_top, bottom)
     }
     :ten_carried if operation == :add => with_ten_carried(wholes, left_top + right_top, bottom)
     else => []
@@ -95,21 +100,21 @@ fn Mistake.sum_attempts(self, line: Calculation) -> List<Attempt> {
 fn added_up_to(bottom: Bottom, line: Calculation, wholes: Int) -> List<Attempt> {
   Calculation { left, operation, right } = line
   (first, second) = (left.top + bottom - left.bottom, right.top + bottom - right.bottom)
-  finished(operation, wholes, first, second, bottom)
+  sums_or_differences(operation, wholes, first, second, bottom)
 }
 
 // Adds or subtracts the tops. If the second is too large to take away, one child borrows and
 // another takes the smaller from the larger, so both answers count.
-fn finished(
+fn sums_or_differences(
   operation: Operation,
   wholes: Int,
   first: Int,
   second: Int,
   bottom: Bottom,
 ) -> List<Attempt> {
-  if operation == :add { return [mixed(wholes, first + second, bottom)] }
-  if first >= second { return [mixed(wholes, first - second, bottom)] }
-  [mixed(wholes, first - second, bottom), mixed(wholes, second - first, bottom)]
+  if operation == :add { return [as_one_fraction(wholes, first + second, bottom)] }
+  if first >= second { return [as_one_fraction(wholes, first - second, bottom)] }
+  [as_one_fraction(wholes, first - second, bottom), as_one_fraction(wholes, second - first, bottom)]
 }
 
 fn Mistake.product_attempts(self, line: Calculation) -> List<Attempt> {
@@ -124,15 +129,19 @@ fn Mistake.product_attempts(self, line: Calculation) -> List<Attempt> {
   match self {
     :wholes_ignored => with_wholes_ignored(line)
     :ten_carried => {
-      product = scaled(first, operation, second)
+      product = product_or_quotient(first, operation, second)
       with_ten_carried(0, product.top, product.bottom)
     }
-    :bottom_kept if like => [scaled(first, operation, Attempt { top: second.top, bottom: 1 })]
-    :parts_multiplied if operation == :multiply and left.is_mixed() and right.is_mixed() => [
-      mixed(left.whole * right.whole, left.top * right.top, left.bottom * right.bottom),
+    :bottom_kept if like => [
+      product_or_quotient(first, operation, Attempt { top: second.top, bottom: 1 }),
     ]
-    :whole_added_to_top if has_mixed => [scaled(whole_added(left), operation, whole_added(right))]
-    :first_flipped if operation == :divide => [scaled(second, :divide, first)]
+    :parts_multiplied if operation == :multiply and left.is_mixed() and right.is_mixed() => [
+      as_one_fraction(left.whole * right.whole, left.top * right.top, left.bottom * right.bottom),
+    ]
+    :whole_added_to_top if has_mixed => [
+      product_or_quotient(whole_added(left), operation, whole_added(right)),
+    ]
+    :first_flipped if operation == :divide => [product_or_quotient(second, :divide, first)]
     else => []
   }
 }
@@ -142,7 +151,7 @@ fn with_wholes_ignored(line: Calculation) -> List<Attempt> {
   Calculation { left, operation, right } = line
   var attempts = List<Attempt>()
   if left.is_mixed() or right.is_mixed() {
-    attempts.push(scaled(without_whole(left), operation, without_whole(right)))
+    attempts.push(product_or_quotient(without_whole(left), operation, without_whole(right)))
   }
 
   if left.has_fraction() != right.has_fraction() {
@@ -163,15 +172,18 @@ fn with_other_operations(line: Calculation) -> List<Attempt> {
     attempts: List<Attempt> = match other {
       :add => [Attempt { top: first_top + second_top, bottom }]
       :subtract => [Attempt { top: (first_top - second_top).abs(), bottom }]
-      :multiply => [scaled(first, :multiply, second)]
-      :divide => [scaled(first, :divide, second), scaled(second, :divide, first)]
+      :multiply => [product_or_quotient(first, :multiply, second)]
+      :divide => [
+        product_or_quotient(first, :divide, second),
+        product_or_quotient(second, :divide, first),
+      ]
     }
 
     attempts
   })
 }
 
-fn scaled(first: Attempt, operation: Operation, second: Attempt) -> Attempt {
+fn product_or_quotient(first: Attempt, operation: Operation, second: Attempt) -> Attempt {
   if operation == :divide {
     Attempt { top: first.top * second.bottom, bottom: first.bottom * second.top }
   } else {
@@ -179,7 +191,7 @@ fn scaled(first: Attempt, operation: Operation, second: Attempt) -> Attempt {
   }
 }
 
-fn improper(number: Number) -> Attempt { mixed(number.whole, number.top, number.bottom) }
+fn improper(number: Number) -> Attempt { as_one_fraction(number.whole, number.top, number.bottom) }
 
 fn without_whole(number: Number) -> Attempt {
   improper(if number.is_mixed() { Number { ..number, whole: 0 } } else { number })
@@ -190,10 +202,14 @@ fn whole_added(number: Number) -> Attempt {
 }
 
 fn with_ten_carried(wholes: Int, top: Int, bottom: Bottom) -> List<Attempt> {
-  if top >= bottom and top >= 10 { [mixed(wholes + top / 10, top % 10, bottom)] } else { [] }
+  if top >= bottom and top >= 10 {
+    [as_one_fraction(wholes + top / 10, top % 10, bottom)]
+  } else {
+    []
+  }
 }
 
-fn mixed(whole: Int, top: Int, bottom: Bottom) -> Attempt {
+fn as_one_fraction(whole: Int, top: Int, bottom: Bottom) -> Attempt {
   Attempt { top: whole * bottom + top, bottom }
 }
 
