@@ -51,7 +51,7 @@ fn Mistake.sum_attempts(self, line: Calculation) -> List<Attempt> {
 
   Calculation { left, operation, right } = line
   two_fractions = left.has_fraction() and right.has_fraction()
-  unlike = two_fractions and left.bottom != right.bottom
+  unlike = has_unlike_fractions(line)
 
   // The line as it's rightly renamed.
   bottom = common_bottom(left.bottom, right.bottom)
@@ -75,46 +75,17 @@ fn Mistake.sum_attempts(self, line: Calculation) -> List<Attempt> {
     :tops_unchanged if unlike => sums_or_differences(operation, wholes, left.top, right.top, bottom)
     :larger_bottom_kept if unlike =>
       sums_or_differences(operation, wholes, left.top, right.top, max(left.bottom, right.bottom))
-    :renamed_by_adding if unlike =>
-      added_up_to(bottom, line, wholes) + added_up_to(left.bottom * right.bottom, line, wholes)
+    :renamed_by_adding if unlike => with_renaming_by_adding(line, wholes, bottom)
     :wholes_ignored if left.has_whole() or right.has_whole() =>
       sums_or_differences(operation, 0, left_top, right_top, bottom)
     :smaller_from_larger if borrows => [as_one_fraction(wholes, right_top - left_top, bottom)]
     :borrowed_and_turned if borrows => [as_one_fraction(wholes - 1, right_top - left_top, bottom)]
     :whole_not_reduced if borrows =>
       sums_or_differences(operation, wholes, left_top + bottom, right_top, bottom)
-    :ten_borrowed if borrows => {
-      after_renaming = sums_or_differences(operation, wholes - 1, left_top + 10, right_top, bottom)
-      if not unlike { return after_renaming }
-
-      // A ten that's borrowed first is renamed with the rest of the top.
-      top = (left.top + 10) * (bottom / left.bottom)
-      after_renaming + sums_or_differences(operation, wholes - 1, top, right_top, bottom)
-    }
+    :ten_borrowed if borrows => with_ten_borrowed(line, wholes, bottom)
     :ten_carried if operation == :add => with_ten_carried(wholes, left_top + right_top, bottom)
     else => []
   }
-}
-
-// Adds to each top whatever takes its bottom up to this one.
-fn added_up_to(bottom: Bottom, line: Calculation, wholes: Int) -> List<Attempt> {
-  Calculation { left, operation, right } = line
-  (first, second) = (left.top + bottom - left.bottom, right.top + bottom - right.bottom)
-  sums_or_differences(operation, wholes, first, second, bottom)
-}
-
-// Adds or subtracts the tops. If the second is too large to take away, one child borrows and
-// another takes the smaller from the larger, so both answers count.
-fn sums_or_differences(
-  operation: Operation,
-  wholes: Int,
-  first: Int,
-  second: Int,
-  bottom: Bottom,
-) -> List<Attempt> {
-  if operation == :add { return [as_one_fraction(wholes, first + second, bottom)] }
-  if first >= second { return [as_one_fraction(wholes, first - second, bottom)] }
-  [as_one_fraction(wholes, first - second, bottom), as_one_fraction(wholes, second - first, bottom)]
 }
 
 fn Mistake.product_attempts(self, line: Calculation) -> List<Attempt> {
@@ -146,19 +117,45 @@ fn Mistake.product_attempts(self, line: Calculation) -> List<Attempt> {
   }
 }
 
-// One child keeps a plain whole number, and another drops it and copies the other's fraction.
+// A child may add to reach the lowest common denominator, or the product of the bottoms.
+fn with_renaming_by_adding(line: Calculation, wholes: Int, lowest: Bottom) -> List<Attempt> {
+  to_lowest = added_up_to(lowest, line, wholes)
+  to_product = added_up_to(line.left.bottom * line.right.bottom, line, wholes)
+  to_lowest + to_product
+}
+
+// A child may borrow the ten after renaming, or before, so that it's renamed with the rest of the
+// top.
+fn with_ten_borrowed(line: Calculation, wholes: Int, lowest: Bottom) -> List<Attempt> {
+  Calculation { left, operation, right } = line
+  (scale, right_top) = (lowest / left.bottom, right.top * (lowest / right.bottom))
+  after_renaming =
+    sums_or_differences(operation, wholes - 1, left.top * scale + 10, right_top, lowest)
+  before_renaming: List<Attempt> = if has_unlike_fractions(line) {
+    sums_or_differences(operation, wholes - 1, (left.top + 10) * scale, right_top, lowest)
+  } else {
+    []
+  }
+
+  after_renaming + before_renaming
+}
+
+// A child may keep a plain whole number, or drop it too and copy the other number's fraction.
 fn with_wholes_ignored(line: Calculation) -> List<Attempt> {
   Calculation { left, operation, right } = line
-  var attempts = List<Attempt>()
-  if left.is_mixed() or right.is_mixed() {
-    attempts.push(product_or_quotient(without_whole(left), operation, without_whole(right)))
+  whole_kept: List<Attempt> = if left.is_mixed() or right.is_mixed() {
+    [product_or_quotient(without_whole(left), operation, without_whole(right))]
+  } else {
+    []
   }
 
-  if left.has_fraction() != right.has_fraction() {
-    attempts.push(without_whole(if left.has_fraction() { left } else { right }))
+  whole_dropped: List<Attempt> = if left.has_fraction() != right.has_fraction() {
+    [without_whole(if left.has_fraction() { left } else { right })]
+  } else {
+    []
   }
 
-  attempts
+  whole_kept + whole_dropped
 }
 
 // A child may subtract or divide the numbers in either order.
@@ -181,6 +178,31 @@ fn with_other_operations(line: Calculation) -> List<Attempt> {
 
     attempts
   })
+}
+
+fn has_unlike_fractions(line: Calculation) -> Bool {
+  line.left.has_fraction() and line.right.has_fraction() and line.left.bottom != line.right.bottom
+}
+
+// Adds to each top whatever takes its bottom up to this one.
+fn added_up_to(bottom: Bottom, line: Calculation, wholes: Int) -> List<Attempt> {
+  Calculation { left, operation, right } = line
+  (first, second) = (left.top + bottom - left.bottom, right.top + bottom - right.bottom)
+  sums_or_differences(operation, wholes, first, second, bottom)
+}
+
+// Adds or subtracts the tops. If the second is too large to take away, one child borrows and
+// another takes the smaller from the larger, so both answers count.
+fn sums_or_differences(
+  operation: Operation,
+  wholes: Int,
+  first: Int,
+  second: Int,
+  bottom: Bottom,
+) -> List<Attempt> {
+  if operation == :add { return [as_one_fraction(wholes, first + second, bottom)] }
+  if first >= second { return [as_one_fraction(wholes, first - second, bottom)] }
+  [as_one_fraction(wholes, first - second, bottom), as_one_fraction(wholes, second - first, bottom)]
 }
 
 fn product_or_quotient(first: Attempt, operation: Operation, second: Attempt) -> Attempt {
