@@ -1,4 +1,5 @@
 // A second opinion from Python, on the values and on the pages. checker.py answers the port.
+// printable.stet decides what to ask and what passes, and checker_process.stet notices its death.
 import glue
 import ./mistakes { Mistake }
 import ./numbers { Calculation, Line }

@@ -8,18 +8,18 @@ import io
 import system
 import unicode
 import ./advice { Advice, Request }
-import ./checked { Checked, Disagreement }
+import ./checker_process { CheckerProcess }
 import ./counting { is_length }
 import ./mistakes { Mistake }
 import ./options { Command, Options }
 import ./pack { Pack }
 import ./pages
-import ./python { Python }
+import ./printable { Disagreement, Printable }
 import ./skills { Skill }
 import ./wording
 
 // No command can get hold of pages that haven't been checked.
-claim never uses pages.render except [Checked.of]
+claim never uses pages.render except [Printable.of]
 
 fn main() -> u8 {
   command = cli.read<Command>("worksheets") catch e { return cli.report(e) }
@@ -33,15 +33,15 @@ fn main() -> u8 {
 
 fn make(options: Options) -> u8 {
   claim before io.write_stdout(bytes) {
-    any Checked.of(_, _, _, _) returned checked { bytes == checked.text.bytes }
+    any Printable.of(_, _, _, _) returned printable { bytes == printable.text.bytes }
   }
 
   claim never uses Stdout except [io.write_stdout]
   claim io.write_stdout.calls.size <= 1
-  claim before Checked.of(pack, _, _, _) { is_as_asked(pack, options) }
+  claim before Printable.of(pack, _, _, _) { is_as_asked(pack, options) }
 
   // The key that she chose goes only to the layout, and has no say in which questions are dealt.
-  claim before Checked.of(pack, seed, style, _) {
+  claim before Printable.of(pack, seed, style, _) {
     style == options.key
       and (if options.seed is some(given) { seed == given })
       and any Pack.make(_, _, _, dealt_by) returned dealt {
@@ -50,7 +50,7 @@ fn make(options: Options) -> u8 {
   }
 
   // The sheets have the length that advice promises.
-  claim before Checked.of(pack, _, _, _) {
+  claim before Printable.of(pack, _, _, _) {
     every length: Int {
       if is_length(length, pack.lesson, options.sheets, options.questions) {
         length == pack.difficulties.size
@@ -60,7 +60,7 @@ fn make(options: Options) -> u8 {
 
   // The teacher is warned just when the sheets are short, and is told if nothing is printed.
   claim before print(_) {
-    any Checked.of(pack, _, _, _) returned _ {
+    any Printable.of(pack, _, _, _) returned _ {
       if pack.difficulties.size < options.questions {
         Log.line called
       } else {
@@ -74,20 +74,20 @@ fn make(options: Options) -> u8 {
   // She goes without sheets only if the search, Python's check or the printing failed.
   claim result == 0
     or Pack.make failed _
-    or Python.new failed _
-    or Checked.of failed _
+    or CheckerProcess.new failed _
+    or Printable.of failed _
     or io.write_stdout failed _
   claim before Pack.make(lesson, sheets, wanted, _) {
     options.asks_for(lesson) and sheets == options.sheets and wanted == options.questions
   }
 
-  python = Python.new() catch e { return report(3, wording.of_failed_check(e)) }
+  process = CheckerProcess.new() catch e { return report(3, wording.of_failed_check(e)) }
   seed = options.seed else (1 + Random.below(99_999))
   pack = Pack.make(options.lesson(), options.sheets, options.questions, seed) catch e {
     return report(1, wording.of_no_sheets(e.qualifying, options.sheets))
   }
 
-  checked = Checked.of(pack, seed, options.key, python) catch e {
+  printable = Printable.of(pack, seed, options.key, process) catch e {
     return match e {
       Disagreement(found) => report(3, wording.of_disagreement(found))
       glue.LibraryError(error) => report(3, wording.of_failed_check(error))
@@ -98,7 +98,7 @@ fn make(options: Options) -> u8 {
     warn(wording.of_short_sheets(pack, options.questions))
   }
 
-  print(checked.text)
+  print(printable.text)
 }
 
 spec fn is_as_asked(pack: Pack, options: Options) -> Bool {

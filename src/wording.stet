@@ -2,10 +2,10 @@
 import glue
 import io
 import ./advice { Advice, Change, Request }
-import ./checked { Disagreement }
 import ./mistakes { Mistake }
 import ./options { Mistakes, Skills }
 import ./pack { Pack }
+import ./printable { Disagreement }
 import ./skills { Skill }
 
 pub fn of_short_sheets(pack: Pack, wanted: Int) -> Text {

@@ -5,12 +5,17 @@ import tasks
 import ./checker { Checker }
 
 // The process that has to last until the checks are done.
-pub type Python { identity: Text }
+pub type CheckerProcess { identity: Text }
 
-pub fn Python.new() -> Python { Python { identity: contained(() => Checker.identity()) } }
+pub fn CheckerProcess.new() -> CheckerProcess {
+  CheckerProcess { identity: contained(() => Checker.identity()) }
+}
 
 // Returns what the calls do, if this same process is still there after them.
-pub fn Python.ask<R: Copy + Owned>(self, calls: concurrent fn() -> R fails glue.LibraryError) -> R {
+pub fn CheckerProcess.ask<R: Copy + Owned>(
+  self,
+  calls: concurrent fn() -> R fails glue.LibraryError,
+) -> R {
   (answer, identity) = contained(() => (calls(), Checker.identity()))
   if identity != @identity { fail died() }
   answer

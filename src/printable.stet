@@ -1,18 +1,18 @@
 // Lays out a pack, and has Python check it. Only pages that pass can be printed.
 import ./checker { Checker, Entry, Reading, Solution }
+import ./checker_process { CheckerProcess }
 import ./luck
 import ./mistakes { Attempt, Mistake }
 import ./numbers { Calculation, Line, Number }
 import ./pack { Pack }
 import ./pages { KeyStyle }
-import ./python { Python }
 import ./working { Working }
 
-pub check Checked { pub text: Text }
+pub check Printable { pub text: Text }
 
 pub data Disagreement { fault: Text }
 
-pub fn Checked.of(pack: Pack, seed: Int, style: KeyStyle, python: Python) -> Checked {
+pub fn Printable.of(pack: Pack, seed: Int, style: KeyStyle, process: CheckerProcess) -> Printable {
   claim if succeeds {
     any Checker.find_faults(entries) returned faults {
       faults.is_empty() and every sheet in pack.sheets {
@@ -32,14 +32,14 @@ pub fn Checked.of(pack: Pack, seed: Int, style: KeyStyle, python: Python) -> Che
   // Both are made first, so that Python doesn't wait between its checks.
   text = pages.render(pack, seed, style)
   entries = pack.sheets.flat_map(sheet => sheet.map(working => entry_for(working, ignored)))
-  faults = python.ask(() => Checker.find_faults(entries))
+  faults = process.ask(() => Checker.find_faults(entries))
   if faults.first() is some(fault) { fail Disagreement { fault } }
 
-  if not is_faithful(python.ask(() => Checker.read_back(text)), pack.sheets, ignored, style) {
+  if not is_faithful(process.ask(() => Checker.read_back(text)), pack.sheets, ignored, style) {
     fail Disagreement { fault: "the pages don't show the questions and answers that were worked" }
   }
 
-  Checked { text }
+  Printable { text }
 }
 
 // Each question is in the same place on its worksheet and its key, which has all of its lines,

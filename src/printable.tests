@@ -8,16 +8,19 @@ fn small_pack() -> Pack { Pack.make(lesson_of([:subtract, :borrow], :borrow), 2,
 
 test "a right pack passes, and all its questions are sent" {
   style = each(KeyStyle.all)
-  expect Checked.of(small_pack(), 1, style, Python.new()).text
+  expect Printable.of(small_pack(), 1, style, CheckerProcess.new()).text
     == pages.render(small_pack(), 1, style)
   expect Checker.find_faults.calls[0].args.entries.size == 6
 }
 
 test "a pack that Python disagrees with is refused" {
   Checker.find_faults.answer_next(["no"])
-  expect Checked.of(small_pack(), 1, each(KeyStyle.all), Python.new()) fails Disagreement {
-    fault: "no",
-  }
+  expect Printable.of(
+    small_pack(),
+    1,
+    each(KeyStyle.all),
+    CheckerProcess.new(),
+  ) fails Disagreement { fault: "no" }
 }
 
 test "Python finds a wrong line, however close it is" {
@@ -230,7 +233,7 @@ test "pages that read differently from the pack are refused" {
   }
 
   Checker.read_back.answer_next(reading)
-  expect Checked.of(small_pack(), 1, :worked, Python.new()) fails Disagreement {
+  expect Printable.of(small_pack(), 1, :worked, CheckerProcess.new()) fails Disagreement {
     fault: "the pages don't show the questions and answers that were worked",
   }
 }
@@ -240,12 +243,12 @@ test "a short key with a wrong or an unfinished answer is refused" {
   worked = Checker.read_back(pages.render(small_pack(), 1, :worked)).keys[1][2].lines
   reading.keys[1][2].lines = each([], reading.keys[1][0].lines, copy worked[..1], worked)
   Checker.read_back.answer_next(reading)
-  expect Checked.of(small_pack(), 1, :short, Python.new()) fails Disagreement { .. }
+  expect Printable.of(small_pack(), 1, :short, CheckerProcess.new()) fails Disagreement { .. }
 }
 
 test "a short key is refused in place of a worked one" {
   Checker.read_back.answer_next(Checker.read_back(pages.render(small_pack(), 1, :short)))
-  expect Checked.of(small_pack(), 1, :worked, Python.new()) fails Disagreement { .. }
+  expect Printable.of(small_pack(), 1, :worked, CheckerProcess.new()) fails Disagreement { .. }
 }
 
 test "a key that doesn't name just the lucky mistakes, in order, is refused" {
@@ -258,12 +261,14 @@ test "a key that doesn't name just the lucky mistakes, in order, is refused" {
   reading.keys[0][0].to_check_for =
     each([], copy named[1..], named.reversed(), named + [:ten_carried])
   Checker.read_back.answer_next(reading)
-  expect Checked.of(pack, 1, style, Python.new()) fails Disagreement { .. }
+  expect Printable.of(pack, 1, style, CheckerProcess.new()) fails Disagreement { .. }
 }
 
 test "the pages of any lesson read back" (seed: Int, chosen: List<Mistake>) {
   ignored = if each(false, true) { chosen } else { [] }
   lesson = lesson_of(Skill.all, each(Skill.all), [2, 3, 6, 12], max_whole: 2, ignored: ignored)
   pack = Pack.make(lesson, 2, 11, seed)
-  for style in KeyStyle.all { expect Checked.of(pack, seed, style, Python.new()) succeeds }
+  for style in KeyStyle.all {
+    expect Printable.of(pack, seed, style, CheckerProcess.new()) succeeds
+  }
 }
