@@ -9,11 +9,14 @@ from stet import Calculation, Line, Mistake, Number, Operation, Reading, Solutio
 
 OPERATIONS = {"+": operator.add, "−": operator.sub, "×": operator.mul, "÷": operator.truediv}
 SIGNS = {"+": Operation.add, "−": Operation.subtract, "×": Operation.multiply, "÷": Operation.divide}
+REMINDER = "Check the working for: "
+
+# Drawn once, as Python starts, so it changes only if another Python has taken this one's place.
+PROCESS_IDENTITY = os.urandom(16).hex()
 
 
-@cache
 def identity():
-    return os.urandom(16).hex()
+    return PROCESS_IDENTITY
 
 
 @cache
@@ -85,8 +88,14 @@ def unstack(row):
 
 
 def read_key(body):
-    is_short = "=" in body.partition("\n")[0]
-    return read_short_key(body) if is_short else read_worked_key(body)
+    """Isn't told which key was asked for, so that the wrong one can't read back as the right one."""
+    return read_short_key(body) if is_short_key(body) else read_worked_key(body)
+
+
+def is_short_key(body):
+    """A short key has each answer beside its question, where a worked key has the question alone."""
+    first_line = body.partition("\n")[0]
+    return "=" in first_line
 
 
 def read_short_key(body):
@@ -103,14 +112,14 @@ def read_worked_key(body):
     for block in body.rstrip("\n").split("\n\n"):
         heading, *steps = block.split("\n")
         number, question = parts(r" *(\d+)\) +(.*)", heading)
-        to_check_for = read_reminder(steps.pop()) if steps and ":" in steps[-1] else []
+        to_check_for = read_reminder(steps.pop()) if steps and REMINDER in steps[-1] else []
         lines = [read_line(*parts(r" += (.*?)  +[a-z ]+", step)) for step in steps]
         add_numbered(solutions, number, Solution(read_calculation(question), lines, to_check_for))
     return solutions
 
 
 def read_reminder(text):
-    (names,) = parts(r" +Check the working for: (.*)", text)
+    (names,) = parts(f" +{REMINDER}(.*)", text)
     return [Mistake[name] for name in names.split(", ")]
 
 

@@ -19,7 +19,7 @@ pub data Reading {
 pub data Solution { question: Calculation, lines: List<Line>, to_check_for: List<Mistake> }
 
 pub port Checker {
-  // Differs from one Python process to the next.
+  // Stays the same while one Python process lasts, and differs from one to the next.
   identity() readonly -> Text fails glue.LibraryError
 
   // Describes each line that doesn't equal its question, and each mistaken answer that does.

@@ -81,6 +81,8 @@ fn make(options: Options) -> u8 {
     options.asks_for(lesson) and sheets == options.sheets and wanted == options.questions
   }
 
+  // This has to come before the search. If Python died during that, the runtime would start
+  // another, and a later call would take that one for the first.
   process = CheckerProcess.new() catch e { return report(3, wording.of_failed_check(e)) }
   seed = options.seed else (1 + Random.below(99_999))
   pack = Pack.make(options.lesson(), options.sheets, options.questions, seed) catch e {
