@@ -15,6 +15,10 @@ test "twenty questions on borrowing, on three sheets with their keys" {
   })
 }
 
+test "README.md's first example prints what it shows" {
+  expect_golden("{borrowing} --sheets 1 --questions 4 --seed 7", "first_example_in_readme")
+}
+
 test "the set number prints the same worksheets again" {
   with_tool(() => {
     first = run_command(borrowing)
