@@ -226,9 +226,7 @@ fn working_changes() -> List<Change> {
       change is :working_up_to(largest) and largest == smallest_denominator + at
     }
 
-  claim every largest: Denominator { result.has(:working_up_to(largest)) } by {
-    prove result[largest - smallest_denominator] == :working_up_to(largest)
-  }
+  claim every largest: Denominator { result.has(:working_up_to(largest)) }
 
   denominators_up_to(largest_denominator).map(largest => :working_up_to(largest))
 }
@@ -302,10 +300,12 @@ fn best_sheets(request: Request, survey: Survey) -> Suggestion {
   longest = pack.length_for(counts, 1, request.questions)
   var low: Count = 1, high: Int = request.sheets
   while low < high {
-    invariant 1 <= low <= high <= request.sheets
+    invariant 1 <= low <= high <= request.sheets  // The answer is from `low` to `high`.
 
-    // `low` sheets reach the greatest length, and one more than `high` would be too many.
+    // `low` sheets reach the greatest length.
     invariant min(places(counts, low), request.questions) == longest
+
+    // One more than `high` would be too many.
     invariant high == request.sheets or min(places(counts, high + 1), request.questions) != longest
 
     middle = high - (high - low) / 2

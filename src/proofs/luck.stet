@@ -78,8 +78,6 @@ proof fn renaming_keeps_the_gap(question: Question) {
   claim (first - second) * (left.bottom * right.bottom) == gap(question) * common
   claim unsimplified(question).top == (left.whole - right.whole) * common + first - second
   claim equal(unsimplified(question), of_calculation(question))
-
-  prove first * left.bottom == left.top * common and second * right.bottom == right.top * common
 }
 
 proof fn equal_wholes_cancel(question: Question) {
@@ -89,7 +87,6 @@ proof fn equal_wholes_cancel(question: Question) {
   claim equal(unsimplified(question), of_calculation(question))
 
   renaming_keeps_the_gap(question)
-  prove answers(:wholes_ignored, question)[0] == unsimplified(question)
 }
 
 proof fn a_half_is_the_same_turned(question: Question) {
@@ -103,7 +100,6 @@ proof fn a_half_is_the_same_turned(question: Question) {
   renaming_keeps_the_gap(question)
   spec common = unsimplified(question).bottom
   prove 2 * (right.top * (common / right.bottom) - left.top * (common / left.bottom)) == common
-  prove answers(:borrowed_and_turned, question)[0] == unsimplified(question)
 }
 
 proof fn ten_tenths_are_a_whole(question: Question) {
