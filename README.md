@@ -192,10 +192,10 @@ It's proved that `make` prints the pages that passed these checks, for the key t
 - So is the wording of advice, including that each option as it's written makes just the change that was weighed, and that `--key` doesn't change it. How long advice takes is tested too.
 - It's tested that Python's death gives exit code 3 and its message.
 
-## If nothing is printed
-A message on standard error says why. The exit code is 1 if the sheets would be empty, 2 for a wrong option or a missing main.foreign, and 3 if Python's check fails or the output can't be written.
+## If something goes wrong
+A message on standard error says what happened. The exit code is 1 if the sheets would be empty, 2 for a wrong option or a missing main.foreign, and 3 if Python's check fails or the output can't be written.
 
-Python's check also fails if Python dies before it's done. If that's in the middle of a check, Stet's runtime logs a stack trace above the message. Where the runtime ends the program by itself, the exit code is its own: 2 if Python dies as the program starts, and 101 if the helper process that starts Python is killed while no check is under way. No pages are printed in any of these cases.
+Python's check also fails if Python dies before it's done. If that's in the middle of a check, Stet's runtime logs a stack trace above the message. Where the runtime ends the program by itself, the exit code is its own: 2 if Python dies as the program starts, and 101 if the helper process that starts Python is killed while no check is under way. However Python dies, no pages are printed.
 
 ## For a programmer
 Run `stet prove --thorough` and then `stet test --thorough --scripts` before you land a change. NOTES.md has the rules to keep.
