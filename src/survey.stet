@@ -58,6 +58,10 @@ fn lack_of(working: Working, lesson: Lesson) -> Lack {
       lack.denominators.all(bottom => wider.denominators.has(bottom))
         == (wider.has_denominator(left.bottom) and wider.has_denominator(right.bottom))
     }
+  } by {
+    // Without these, the proof needs the prover's longest search.
+    prove wider.has_denominator(left.bottom) == wider.allows_in_question(left)
+    prove wider.has_denominator(right.bottom) == wider.allows_in_question(right)
   }
 
   prove every wider: Lesson {
