@@ -165,19 +165,23 @@ fn with_other_operations(line: Calculation) -> List<Attempt> {
   (first, second) = (improper(line.left), improper(line.right))
   (first_top, second_top) = (first.top * second.bottom, second.top * first.bottom)
   bottom = first.bottom * second.bottom
-  Operation.all.filter(other => other != line.operation).flat_map(other => {
-    attempts: List<Attempt> = match other {
-      :add => [Attempt { top: first_top + second_top, bottom }]
-      :subtract => [Attempt { top: (first_top - second_top).abs(), bottom }]
-      :multiply => [product_or_quotient(first, :multiply, second)]
-      :divide => [
-        product_or_quotient(first, :divide, second),
-        product_or_quotient(second, :divide, first),
-      ]
-    }
 
-    attempts
-  })
+  // This runs for every candidate, so it fills one list, and makes none for each operation.
+  var attempts = List<Attempt>()
+  for other in Operation.all {
+    if other == line.operation { continue }
+    match other {
+      :add => attempts.push(Attempt { top: first_top + second_top, bottom })
+      :subtract => attempts.push(Attempt { top: (first_top - second_top).abs(), bottom })
+      :multiply => attempts.push(product_or_quotient(first, :multiply, second))
+      :divide => {
+        attempts.push(product_or_quotient(first, :divide, second))
+        attempts.push(product_or_quotient(second, :divide, first))
+      }
+    }
+  }
+
+  attempts
 }
 
 fn has_unlike_fractions(line: Calculation) -> Bool {
